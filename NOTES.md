@@ -1,0 +1,22 @@
+# Notes
+
+## Open questions
+SPEC.md is a brief, so these were decided here. The owner may want them otherwise.
+
+- **Do the rules bind the old version too?** Taken as yes. It wastes contacts and storage, but it
+  breaks no rule.
+- **May a protected observation be turned away?** Yes. Recording is kept as it is: when an area is
+  full and its oldest block is protected, new blocks are refused, even protected ones, and even if
+  routine blocks lie further on. They count as recorded and lost ("no room").
+- **What are "the same lost acknowledgments" when the versions send different blocks?** A loss
+  belongs to a slot of a contact, as a radio fade would, and hits whichever block was sent in it.
+- **When is an observation home?** When every one of its blocks has been acknowledged. One that's
+  still waiting when the schedule ends isn't home.
+
+## Rules that must always hold
+1. A block counts as delivered only after the ground has acknowledged it.
+2. A protected block is never overwritten before it's delivered, and no block is erased before then.
+3. No contact carries more blocks than its capacity.
+4. Every recorded block is delivered, still waiting or lost, and only one of those.
+5. Both versions face the same observations and lost acknowledgments, and neither sees them coming.
+6. The report names every observation that only one version gets home, and names no other as such.
