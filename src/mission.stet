@@ -1,0 +1,26 @@
+// The schedule that both versions follow.
+
+// The C model keeps its sizes and counts in 32 bits.
+pub type Count = u32 where it >= 1
+
+pub data Mission { areas: List<Area> = [], events: List<Event> = [] }
+
+pub data Area { name: Text, size: Count }
+
+pub type Event = observe(Observation) | contact(Contact)
+
+// `area` is a position in the mission's areas.
+pub data Observation { name: Text, area: Size, size: Count, is_protected: Bool }
+
+// A contact has `capacity` slots, numbered from 1, and each can carry one block.
+pub data Contact { name: Text, capacity: u32, is_missed: Bool = false, lost: List<Slots> = [] }
+
+pub data Slots { first: Count, last: Count } where first <= last
+
+pub fn Mission.observations(self) -> List<Observation> {
+  @events.filter_map(event => if event is :observe(observation) { observation } else { none })
+}
+
+pub fn Mission.contacts(self) -> List<Contact> {
+  @events.filter_map(event => if event is :contact(contact) { contact } else { none })
+}

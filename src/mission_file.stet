@@ -1,0 +1,117 @@
+// Reads a mission from its text. README.md describes the format.
+import ./mission { Area, Contact, Count, Mission, Observation, Slots }
+
+pub data Mistake { line_number: Int, message: Text }
+
+type BadLine { message: Text }
+
+type Reader {
+  mission: Mission = Mission {},
+  area_positions: Map<Text, Size> = Map(),
+  observation_names: Set<Text> = Set(),
+}
+
+pub fn parse(contents: [u8]) -> Mission {
+  var reader = Reader {}, line_number = 0
+  for line in (contents.strip_prefix(byte_order_mark) else contents).split('\n') {
+    line_number += 1
+    reader.read_line(line) catch e { fail Mistake { line_number, message: e.message } }
+  }
+
+  reader.mission
+}
+
+const byte_order_mark: [u8] = [0xef, 0xbb, 0xbf]
+
+fn Reader.read_line(edit self, line: [u8]) {
+  text = line.utf8() else fail BadLine { message: "the line isn't UTF-8" }
+  words = text.words().list()
+  comment_at = words.find_where(word => word.starts_with("#")) else words.size
+  if comment_at == 0 { return }
+
+  operands = words[1..comment_at]
+  match words[0] {
+    "area" => @read_area(operands)
+    "observe" => @read_observation(operands)
+    "contact" => @mission.events.push(:contact(parse_contact(operands)))
+    else => fail BadLine { message: "expected area, observe or contact, but found {words[0]}" }
+  }
+}
+
+fn Reader.read_area(edit self, words: [Str]) {
+  [name, size] = words else fail BadLine { message: "expected: area NAME BLOCKS" }
+  if @area_positions.has(name) {
+    fail BadLine { message: "there's already an area named {name}" }
+  }
+
+  @area_positions[name] = @mission.areas.size
+  @mission.areas.push(Area { name, size: parse_count(size) })
+}
+
+fn Reader.read_observation(edit self, words: [Str]) {
+  if words is not [_, _, _] | [_, _, _, "protected"] {
+    fail BadLine { message: "expected: observe NAME AREA BLOCKS [protected]" }
+  }
+
+  name = words[0]
+  if @observation_names.has(name) {
+    fail BadLine { message: "there's already an observation named {name}" }
+  }
+
+  area = @area_positions.get(words[1])
+    else fail BadLine { message: "no area named {words[1]} comes before this line" }
+
+  observation = Observation {
+    name,
+    area,
+    size: parse_count(words[2]),
+    is_protected: words.size == 4,
+  }
+
+  @observation_names.add(name)
+  @mission.events.push(:observe(observation))
+}
+
+fn parse_contact(words: [Str]) -> Contact {
+  match words {
+    [name, capacity] => Contact { name, capacity: parse_number(capacity, 0) }
+    [name, capacity, "missed"] => Contact {
+      name,
+      capacity: parse_number(capacity, 0),
+      is_missed: true,
+    }
+    [name, capacity, "lose", _, ..] => {
+      slot_count = parse_number(capacity, 0)
+      Contact {
+        name,
+        capacity: slot_count,
+        lost: words[3..].map(word => parse_slots(word, slot_count)),
+      }
+    }
+    else => fail BadLine { message: "expected: contact NAME CAPACITY [missed | lose SLOTS...]" }
+  }
+}
+
+// Reads one slot, such as 4, or a range, such as 4-7.
+fn parse_slots(word: Str, capacity: u32) -> Slots {
+  (from, to) = word.cut('-')
+  if from.parse_digits(10) is some(first)
+      and (to else from).parse_digits(10) is some(last)
+      and 1 <= first <= last <= capacity {
+    return Slots { first: Count(first), last: Count(last) }
+  }
+
+  fail BadLine {
+    message: "expected a slot or a rising range from 1 to {capacity}, but found {word}",
+  }
+}
+
+fn parse_count(word: Str) -> Count { Count(parse_number(word, 1)) }
+
+fn parse_number(word: Str, lowest: u32) -> u32 {
+  if word.parse_digits(10) is some(number) and lowest <= number <= u32.max_value() {
+    return u32(number)
+  }
+
+  fail BadLine { message: "expected a number from {lowest} to {u32.max_value()}, but found {word}" }
+}

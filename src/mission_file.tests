@@ -1,0 +1,72 @@
+const sample = """
+  # A comment, and a blank line.
+
+  area science 8
+  area health 2  # This area is small.
+  observe aurora#1 health 3 protected
+  observe clouds science 4294967295
+  contact north 0
+  contact south 5 missed
+  contact north 9 lose 7-9 2
+  """
+
+test "every kind of line is read" {
+  lost: List<Slots> = [Slots { first: 7, last: 9 }, Slots { first: 2, last: 2 }]
+  expect parse(sample) == Mission {
+    areas: [Area { name: "science", size: 8 }, Area { name: "health", size: 2 }],
+    events: [
+      :observe(Observation { name: "aurora#1", area: 1, size: 3, is_protected: true }),
+      :observe(Observation { name: "clouds", area: 0, size: 4294967295, is_protected: false }),
+      :contact(Contact { name: "north", capacity: 0 }),
+      :contact(Contact { name: "south", capacity: 5, is_missed: true }),
+      :contact(Contact { name: "north", capacity: 9, lost }),
+    ],
+  }
+}
+
+test "a file from Windows reads the same" {
+  expect parse(concat([byte_order_mark, sample.replace("\n", "\r\n")])) == parse(sample)
+}
+
+test "an empty file is an empty mission" { expect parse("") == Mission {} }
+
+fn expect_mistake(line: [u8], message: Str) {
+  contents = concat(["area a 4\nobserve first a 1\n", line])
+  expect parse(contents) fails Mistake { line_number: 3, message }
+}
+
+test "a line of the wrong shape is refused" {
+  expect_mistake([0xff], "the line isn't UTF-8")
+  expect_mistake("pass x 1", "expected area, observe or contact, but found pass")
+  expect_mistake(each("area", "area b", "area b 1 2"), "expected: area NAME BLOCKS")
+  expect_mistake(
+    each("observe x a", "observe x a 1 protect", "observe x a 1 protected now"),
+    "expected: observe NAME AREA BLOCKS [protected]",
+  )
+  expect_mistake(
+    each("contact x", "contact x 1 lose", "contact x 1 missed lose 1"),
+    "expected: contact NAME CAPACITY [missed | lose SLOTS...]",
+  )
+}
+
+test "a name that's repeated or unknown is refused" {
+  expect_mistake("area a 1", "there's already an area named a")
+  expect_mistake("observe first a 1", "there's already an observation named first")
+  expect_mistake("observe x b 1\narea b 1", "no area named b comes before this line")
+}
+
+test "a size out of range is refused" {
+  size = each("0", "-1", "1.5", "4294967296", "99999999999999999999")
+  expect_mistake(
+    each("area b {size}", "observe x a {size}"),
+    "expected a number from 1 to 4294967295, but found {size}",
+  )
+}
+
+test "a slot that the contact doesn't have is refused" {
+  slots = each("0", "6", "4-6", "3-2", "-2", "2-", "1,2", "1-2-3")
+  expect_mistake(
+    "contact x 5 lose 1 {slots}",
+    "expected a slot or a rising range from 1 to 5, but found {slots}",
+  )
+}
