@@ -12,6 +12,9 @@ pub type Event = observe(Observation) | contact(Contact)
 // `area` is a position in the mission's areas.
 pub data Observation { name: Text, area: Size, size: Count, is_protected: Bool }
 
+// Observations are numbered in the order that they're made, and their blocks too. Both start at 0.
+pub data Block { observation: u32, index: u32 }
+
 // A contact has `capacity` slots, numbered from 1, and each can carry one block.
 pub data Contact { name: Text, capacity: u32, is_missed: Bool = false, lost: List<Slots> = [] }
 

@@ -1,0 +1,88 @@
+#include "ssr.h"
+
+#include <assert.h>
+#include <stdlib.h>
+
+struct cell {
+  struct ssr_block block;
+  bool is_protected;
+};
+
+struct area {
+  struct cell *cells;
+  uint32_t size;
+  uint32_t read;
+  uint32_t write;
+  uint32_t used; /* The two positions are equal both when the area is empty and when it's full. */
+};
+
+struct ssr {
+  size_t area_count;
+  struct area areas[];
+};
+
+static uint32_t advance(const struct area *area, uint32_t position, uint32_t steps) {
+  return (uint32_t)(((uint64_t)position + steps) % area->size);
+}
+
+/* Returns the cell that's `offset` places past the read position. */
+static struct cell *cell_at(const struct area *area, uint32_t offset) {
+  return &area->cells[advance(area, area->read, offset)];
+}
+
+static struct ssr_block release_oldest(struct area *area) {
+  struct ssr_block block = area->cells[area->read].block;
+  area->read = advance(area, area->read, 1);
+  area->used--;
+  return block;
+}
+
+struct ssr *ssr_open(const uint32_t *area_sizes, size_t area_count) {
+  struct ssr *ssr = calloc(1, sizeof *ssr + area_count * sizeof ssr->areas[0]);
+  if (!ssr) return NULL;
+
+  ssr->area_count = area_count;
+  for (size_t i = 0; i < area_count; i++) {
+    assert(area_sizes[i] >= 1);
+    ssr->areas[i].size = area_sizes[i];
+    ssr->areas[i].cells = calloc(area_sizes[i], sizeof(struct cell));
+    if (!ssr->areas[i].cells) {
+      ssr_close(ssr);
+      return NULL;
+    }
+  }
+
+  return ssr;
+}
+
+void ssr_close(struct ssr *ssr) {
+  for (size_t i = 0; i < ssr->area_count; i++) free(ssr->areas[i].cells);
+  free(ssr);
+}
+
+enum ssr_outcome ssr_record(struct ssr *ssr, size_t area_number, struct ssr_block block,
+                            bool is_protected, struct ssr_block *overwritten) {
+  assert(area_number < ssr->area_count);
+  struct area *area = &ssr->areas[area_number];
+  enum ssr_outcome outcome = SSR_STORED;
+
+  if (area->used == area->size) {
+    if (area->cells[area->read].is_protected) return SSR_REFUSED;
+    *overwritten = release_oldest(area);
+    outcome = SSR_OVERWROTE;
+  }
+
+  area->cells[area->write] = (struct cell){block, is_protected};
+  area->write = advance(area, area->write, 1);
+  area->used++;
+  return outcome;
+}
+
+void ssr_list(const struct ssr *ssr, ssr_visitor *visit, void *context) {
+  for (size_t i = 0; i < ssr->area_count; i++) {
+    const struct area *area = &ssr->areas[i];
+    for (uint32_t offset = 0; offset < area->used; offset++) {
+      visit(context, cell_at(area, offset)->block);
+    }
+  }
+}

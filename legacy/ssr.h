@@ -1,0 +1,41 @@
+/*
+ * Mission control's ground model of the solid-state recorder (SSR).
+ *
+ * The recorder is divided into circular storage areas. Each remembers a write position, where the
+ * next block goes, and a read position, where its oldest block is. The model holds only the blocks'
+ * labels, and not their data. It knows nothing of Stet.
+ */
+#ifndef SSR_H
+#define SSR_H
+
+#include <stdbool.h>
+#include <stddef.h>
+#include <stdint.h>
+
+struct ssr;
+
+struct ssr_block {
+  uint32_t observation;
+  uint32_t index; /* Its place in the observation, from 0. */
+};
+
+enum ssr_outcome { SSR_STORED, SSR_OVERWROTE, SSR_REFUSED };
+
+/* Receives each of the blocks that a call reports, along with the caller's context. */
+typedef void ssr_visitor(void *context, struct ssr_block block);
+
+/* Every size has to be at least 1. Returns NULL if there isn't enough memory. */
+struct ssr *ssr_open(const uint32_t *area_sizes, size_t area_count);
+void ssr_close(struct ssr *ssr);
+
+/*
+ * Stores a block at an area's write position. In a full area it replaces the oldest block, which is
+ * copied to *overwritten. But if the oldest block is protected, the new one is refused.
+ */
+enum ssr_outcome ssr_record(struct ssr *ssr, size_t area_number, struct ssr_block block,
+                            bool is_protected, struct ssr_block *overwritten);
+
+/* Reports every stored block, an area at a time and oldest first. */
+void ssr_list(const struct ssr *ssr, ssr_visitor *visit, void *context);
+
+#endif

@@ -1,0 +1,9 @@
+import ./mission { Block }
+
+// Reads a list such as "0.0 0.1 2.0", where each word is an observation's number and a block's.
+pub fn blocks(labels: Str) -> List<Block> {
+  labels.words().map(label => {
+    numbers = label.split('.').map(digits => u32(digits.to_int() else panic("not a number")))
+    Block { observation: numbers[0], index: numbers[1] }
+  })
+}

@@ -1,0 +1,37 @@
+// The C side of recorder.stet. It only converts between Stet's lists and the model's calls.
+// files: legacy
+// cc: -Ilegacy legacy/ssr.c
+#include "ssr.h"
+#include "stet.h"
+
+static struct ssr *model(Recorder *self) { return (struct ssr *)self; }
+
+static void collect(void *blocks, struct ssr_block block) {
+  stet_push((BlockList *)blocks, (Block){.observation = block.observation, .index = block.index});
+}
+
+static StetOutcome recorder_Recorder_open(U32List area_sizes, StetOutcome ok(Recorder *result)) {
+  struct ssr *ssr = ssr_open(area_sizes.data, area_sizes.size);
+  return ssr ? ok((Recorder *)ssr) : fail_with_OutOfMemory((OutOfMemory){0});
+}
+
+static void recorder_free_Recorder(Recorder *self) { ssr_close(model(self)); }
+
+static Recording recorder_Recorder_record(Recorder *self, int64_t area, uint32_t observation,
+                                          uint32_t size, bool is_protected) {
+  Recording recording = {0};
+  for (; recording.stored < size; recording.stored++) {
+    struct ssr_block block = {observation, recording.stored}, overwritten;
+    enum ssr_outcome outcome = ssr_record(model(self), area, block, is_protected, &overwritten);
+    if (outcome == SSR_REFUSED) break;  // Nothing makes room before a contact, so the rest would be too.
+    if (outcome == SSR_OVERWROTE) collect(&recording.overwritten, overwritten);
+  }
+
+  return recording;
+}
+
+static BlockList recorder_Recorder_contents(Recorder *self) {
+  BlockList blocks = {0};
+  ssr_list(model(self), collect, &blocks);
+  return blocks;
+}
