@@ -14,6 +14,7 @@ struct area {
   uint32_t read;
   uint32_t write;
   uint32_t used; /* The two positions are equal both when the area is empty and when it's full. */
+  uint32_t in_flight; /* How many blocks were sent in the contact that's under way. */
 };
 
 struct ssr {
@@ -84,5 +85,31 @@ void ssr_list(const struct ssr *ssr, ssr_visitor *visit, void *context) {
     for (uint32_t offset = 0; offset < area->used; offset++) {
       visit(context, cell_at(area, offset)->block);
     }
+  }
+}
+
+void ssr_play_back(struct ssr *ssr, uint32_t capacity, ssr_visitor *send, void *context) {
+  for (size_t i = 0; i < ssr->area_count; i++) {
+    struct area *area = &ssr->areas[i];
+    area->in_flight = area->used < capacity ? area->used : capacity;
+    capacity -= area->in_flight;
+    for (uint32_t offset = 0; offset < area->in_flight; offset++) {
+      send(context, cell_at(area, offset)->block);
+    }
+  }
+}
+
+void ssr_acknowledge(struct ssr *ssr, const bool *acknowledged, size_t count, ssr_visitor *erased,
+                     void *context) {
+  size_t first_slot = 0;
+  for (size_t i = 0; i < ssr->area_count; i++) {
+    struct area *area = &ssr->areas[i];
+    assert(area->in_flight <= count - first_slot);
+    for (uint32_t n = 0; n < area->in_flight && acknowledged[first_slot + n]; n++) {
+      erased(context, release_oldest(area));
+    }
+
+    first_slot += area->in_flight;
+    area->in_flight = 0;
   }
 }

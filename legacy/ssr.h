@@ -38,4 +38,18 @@ enum ssr_outcome ssr_record(struct ssr *ssr, size_t area_number, struct ssr_bloc
 /* Reports every stored block, an area at a time and oldest first. */
 void ssr_list(const struct ssr *ssr, ssr_visitor *visit, void *context);
 
+/*
+ * The old playback decision. Sends up to `capacity` blocks, taking the areas in order, and each from
+ * its read position. Call ssr_acknowledge next, before anything else changes the recorder.
+ */
+void ssr_play_back(struct ssr *ssr, uint32_t capacity, ssr_visitor *send, void *context);
+
+/*
+ * The old erase decision. `acknowledged` has a flag for each block that was just sent. Each read
+ * position moves up to its area's first unacknowledged block, and the blocks that it passes are
+ * erased and reported. A position can't remember a gap, so whatever follows will be sent again.
+ */
+void ssr_acknowledge(struct ssr *ssr, const bool *acknowledged, size_t count, ssr_visitor *erased,
+                     void *context);
+
 #endif

@@ -35,3 +35,15 @@ static BlockList recorder_Recorder_contents(Recorder *self) {
   ssr_list(model(self), collect, &blocks);
   return blocks;
 }
+
+static BlockList recorder_Recorder_play_back(Recorder *self, uint32_t capacity) {
+  BlockList sent = {0};
+  ssr_play_back(model(self), capacity, collect, &sent);
+  return sent;
+}
+
+static BlockList recorder_Recorder_acknowledge(Recorder *self, BoolList acknowledged) {
+  BlockList erased = {0};
+  ssr_acknowledge(model(self), acknowledged.data, acknowledged.size, collect, &erased);
+  return erased;
+}

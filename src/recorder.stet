@@ -21,4 +21,8 @@ pub port Recorders {
   ) -> Recording
 
   Recorder.contents(self) readonly -> List<Block>
+
+  // The old version's decisions. They return the blocks that were sent, and those that were erased.
+  Recorder.play_back(edit self, capacity: u32) -> List<Block>
+  Recorder.acknowledge(edit self, acknowledged: [Bool]) -> List<Block>
 }

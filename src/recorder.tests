@@ -26,3 +26,33 @@ test "recording stops at a protected block" {
 }
 
 test "a recorder may have no areas" { expect Recorder.open([]).contents().is_empty() }
+
+// Observation 0 is in the second area, and observation 1 is in the first.
+fn loaded_recorder() -> Recorder {
+  var recorder = Recorder.open([3, 3])
+  _ = recorder.record(1, 0, 3, true)
+  _ = recorder.record(0, 1, 3, false)
+  recorder
+}
+
+test "old playback takes the areas in order, up to the capacity" {
+  var recorder = loaded_recorder()
+  capacity = each(0..8)
+  expect recorder.play_back(u32(capacity))
+    == blocks("1.0 1.1 1.2 0.0 0.1 0.2").first_items(capacity)
+}
+
+test "each area is erased up to its first lost acknowledgment, and resent from there" {
+  var recorder = loaded_recorder()
+  _ = recorder.play_back(5)
+  expect recorder.acknowledge([true, false, true, true, true]) == blocks("1.0 0.0 0.1")
+  expect recorder.play_back(5) == blocks("1.1 1.2 0.2")
+}
+
+test "the read position follows the write position around the area" {
+  var recorder = loaded_recorder()
+  _ = recorder.play_back(2)
+  _ = recorder.acknowledge([true, true])
+  expect recorder.record(0, 2, 3, false) == Recording { stored: 3, overwritten: blocks("1.2") }
+  expect recorder.play_back(3) == blocks("2.0 2.1 2.2")
+}
