@@ -27,3 +27,20 @@ pub fn Mission.observations(self) -> List<Observation> {
 pub fn Mission.contacts(self) -> List<Contact> {
   @events.filter_map(event => if event is :contact(contact) { contact } else { none })
 }
+
+pub spec fn Contact.acknowledges(self, slot: Int) -> Bool {
+  not @is_missed and every slots in @lost { slot < slots.first or slot > slots.last }
+}
+
+// Says, for each of the contact's first `count` slots, whether its acknowledgment arrives.
+pub fn Contact.acknowledgments(self, count: Size) -> List<Bool> {
+  claim result.size == count
+  claim every at in 0..count { result[at] == @acknowledges(at + 1) }
+
+  var arrived = List.filled(count, not @is_missed)
+  for slots in @lost {
+    for at in Int(slots.first) - 1..min(Int(slots.last), count) { arrived[at] = false }
+  }
+
+  arrived
+}
