@@ -1,0 +1,145 @@
+// The ground's account of every recorded block. Each version has its own. Whatever the recorder
+// reports is entered here, and an entry that would break a rule is refused.
+import ./mission { Block, Contact, Observation }
+
+// A block that's `acknowledged` still takes up room, and one that's `erased` no longer does.
+pub table State | is_aboard: Bool | is_delivered: Bool | is_lost: Bool {
+  waiting       | true            | false              | false
+  acknowledged  | true            | true               | false
+  erased        | false           | true               | false
+  overwritten   | false           | false              | true
+  refused       | false           | false              | true
+}
+
+pub table Violation   | message: Str {
+  stored_too_many     | "it stored more blocks than it was given"
+  not_aboard          | "it used a block that wasn't on board"
+  overwrote_protected | "it overwrote a protected block before delivery"
+  erased_undelivered  | "it erased a block before delivery"
+  over_capacity       | "it sent more than a contact's capacity"
+  wrong_contents      | "it doesn't hold the blocks that it should"
+}
+
+pub data Account { is_protected: Bool, blocks: List<State> }
+
+// There's an account for each observation, in order.
+pub type Ledger { pub readonly accounts: List<Account> = [] }
+  // No protected block is overwritten before delivery.
+  claim every account in @accounts {
+    if account.is_protected {
+      every state in account.blocks { state != :overwritten }
+    }
+  }
+  // Only a contact delivers a block.
+  claim every method except [enter_contact] {
+    every block: Block { @is_delivered(block) == (old self).is_delivered(block) }
+  }
+  // No block drops out of the account, and one that's delivered or lost stays so.
+  claim every method {
+    every block: Block { may_become((old self).state(block), @state(block)) }
+  }
+
+spec fn may_become(was: State?, now: State?) -> Bool {
+  before = was else return true
+  after = now else return false
+  (not before.is_delivered or after.is_delivered) and (not before.is_lost or after == before)
+}
+
+pub fn Ledger.new() -> Ledger { Ledger {} }
+
+// Returns none for a block that was never recorded.
+pub fn Ledger.state(self, block: Block) -> State? {
+  account = try @accounts.get(block.observation)
+  account.blocks.get(block.index)
+}
+
+pub fn Ledger.is_delivered(self, block: Block) -> Bool {
+  @state(block) is some(:acknowledged | :erased)
+}
+
+pub fn Ledger.is_aboard(self, block: Block) -> Bool {
+  @state(block) is some(:waiting | :acknowledged)
+}
+
+// Opens the next account. The observation's first `stored` blocks are on board.
+pub fn Ledger.enter_observation(edit self, observation: Observation, stored: u32) {
+  claim fails == (stored > observation.size)
+  claim if succeeds {
+    @accounts.size == (old @accounts).size + 1
+      and @accounts.last() is some(account)
+      and account.is_protected == observation.is_protected
+      and account.blocks.size == observation.size
+      and every at, state in account.blocks {
+        state == if at < stored { State.waiting } else { State.refused }
+      }
+  }
+
+  if stored > observation.size { fail Violation.stored_too_many }
+  blocks =
+    List.filled_by(observation.size, at => if at < stored { State.waiting } else { State.refused })
+  @accounts.push(Account { is_protected: observation.is_protected, blocks })
+}
+
+pub fn Ledger.enter_overwrite(edit self, block: Block) {
+  claim if succeeds { (old self).is_aboard(block) and not @is_aboard(block) }
+
+  if not @is_aboard(block) { fail Violation.not_aboard }
+  is_delivered = @is_delivered(block)
+  edit account = @accounts[block.observation]
+  if account.is_protected and not is_delivered { fail Violation.overwrote_protected }
+  account.blocks[block.index] = if is_delivered { :erased } else { :overwritten }
+}
+
+pub fn Ledger.enter_erasure(edit self, block: Block) {
+  claim succeeds == ((old self).state(block) == State.acknowledged)
+  claim if succeeds { @state(block) == State.erased }
+
+  if not @is_aboard(block) { fail Violation.not_aboard }
+  if not @is_delivered(block) { fail Violation.erased_undelivered }
+  @accounts[block.observation].blocks[block.index] = :erased
+}
+
+// `sent` has a block for each slot that was used. Returns which of them were acknowledged.
+pub fn Ledger.enter_contact(edit self, contact: Contact, sent: [Block]) -> List<Bool> {
+  claim succeeds
+    == (sent.size <= contact.capacity and every block in sent { (old self).is_aboard(block) })
+  claim if fails { self == old self }
+  claim if succeeds {
+    result.size == sent.size
+      and every at in 0..sent.size { result[at] == contact.acknowledges(at + 1) }
+  }
+
+  // The blocks that become delivered are just those whose slots were acknowledged.
+  claim if succeeds {
+    every block: Block {
+      @is_delivered(block)
+        == ((old self).is_delivered(block) or is_acknowledged(contact, sent, block))
+    }
+  }
+
+  if sent.size > contact.capacity { fail Violation.over_capacity }
+  if not sent.all(block => @is_aboard(block)) { fail Violation.not_aboard }
+
+  acknowledged = contact.acknowledgments(sent.size)
+  for at, block in sent {
+    if acknowledged[at] {
+      @accounts[block.observation].blocks[block.index] = :acknowledged
+    }
+  }
+
+  acknowledged
+}
+
+spec fn is_acknowledged(contact: Contact, sent: [Block], block: Block) -> Bool {
+  any at in 0..sent.size { sent[at] == block and contact.acknowledges(at + 1) }
+}
+
+// Checks that the recorder holds just the blocks that are on board by this account, once each.
+pub fn Ledger.audit(self, contents: [Block]) {
+  aboard = @accounts.sum(account => account.blocks.count(state => state.is_aboard))
+  if contents.size != aboard
+      or Set.of(contents).size != aboard
+      or not contents.all(block => @is_aboard(block)) {
+    fail Violation.wrong_contents
+  }
+}

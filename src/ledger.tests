@@ -1,0 +1,50 @@
+import ./helpers { blocks }
+import ./mission { Slots }
+
+const routine = Block { observation: 0, index: 0 }
+const protected = Block { observation: 1, index: 0 }
+const turned_away = Block { observation: 1, index: 1 }
+const unknown = Block { observation: 2, index: 0 }
+const clear_contact = Contact { name: "north", capacity: 2 }
+
+fn sample() -> Ledger {
+  var ledger = Ledger()
+  ledger.enter_observation(Observation { name: "a", area: 0, size: 1, is_protected: false }, 1)
+  ledger.enter_observation(Observation { name: "b", area: 0, size: 2, is_protected: true }, 1)
+  ledger
+}
+
+fn Ledger.states(self) -> List<State> { @accounts.flat_map(account => account.blocks) }
+
+test "a block that's sent is delivered only if it's acknowledged" {
+  var ledger = sample()
+  contact = Contact { ..clear_contact, lost: [Slots { first: 1, last: 1 }] }
+  expect ledger.enter_contact(contact, [routine, protected]) == [false, true]
+  expect ledger.states() == [:waiting, :acknowledged, :refused]
+}
+
+test "an overwrite loses a block only if it's still waiting" {
+  var ledger = sample()
+  _ = ledger.enter_contact(clear_contact, [protected])
+  ledger.enter_overwrite(routine)
+  ledger.enter_overwrite(protected)
+  expect ledger.states() == [:overwritten, :erased, :refused]
+}
+
+test "an entry that breaks a rule is refused, and changes nothing" {
+  var ledger = sample()
+  absent = each(turned_away, unknown)
+  expect ledger.enter_overwrite(protected) fails :overwrote_protected
+  expect ledger.enter_overwrite(absent) fails :not_aboard
+  expect ledger.enter_erasure(each(routine, protected)) fails :erased_undelivered
+  expect ledger.enter_erasure(absent) fails :not_aboard
+  expect ledger.enter_contact(clear_contact, [routine, absent]) fails :not_aboard
+  expect ledger.enter_contact(clear_contact, [routine, protected, routine]) fails :over_capacity
+  expect ledger == sample()
+}
+
+test "the audit finds a block that's missing, repeated or shouldn't be there" {
+  sample().audit(blocks("1.0 0.0"))
+  wrong = each("0.0", "0.0 0.0", "0.0 1.1", "0.0 1.0 1.0", "0.0 1.0 2.0")
+  expect sample().audit(blocks(wrong)) fails :wrong_contents
+}
