@@ -143,3 +143,45 @@ pub fn Ledger.audit(self, contents: [Block]) {
     fail Violation.wrong_contents
   }
 }
+
+pub data Tally { recorded: Int, delivered: Int, waiting: Int, overwritten: Int, refused: Int }
+
+pub fn Tally.lost(self) -> Int { @overwritten + @refused }
+
+pub fn Account.tally(self) -> Tally {
+  // Every recorded block is counted once, under the right heading.
+  claim result.recorded == @blocks.size
+  claim result.recorded == result.delivered + result.waiting + result.overwritten + result.refused
+  claim result.delivered == @blocks.count(state => state is :acknowledged | :erased)
+  claim result.overwritten == @blocks.count(state => state == :overwritten)
+  claim result.refused == @blocks.count(state => state == :refused)
+
+  var delivered = 0, waiting = 0, overwritten = 0, refused = 0
+  for state in @blocks {
+    match state {
+      :acknowledged | :erased => delivered += 1
+      :waiting => waiting += 1
+      :overwritten => overwritten += 1
+      :refused => refused += 1
+    }
+  }
+
+  Tally { recorded: @blocks.size, delivered, waiting, overwritten, refused }
+}
+
+pub fn Ledger.total(self) -> Tally {
+  claim result.recorded == @accounts.sum(account => account.blocks.size)
+  claim result.recorded == result.delivered + result.waiting + result.overwritten + result.refused
+
+  var total = Tally { recorded: 0, delivered: 0, waiting: 0, overwritten: 0, refused: 0 }
+  for account in @accounts {
+    tally = account.tally()
+    total.recorded += tally.recorded
+    total.delivered += tally.delivered
+    total.waiting += tally.waiting
+    total.overwritten += tally.overwritten
+    total.refused += tally.refused
+  }
+
+  total
+}

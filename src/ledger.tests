@@ -48,3 +48,13 @@ test "the audit finds a block that's missing, repeated or shouldn't be there" {
   wrong = each("0.0", "0.0 0.0", "0.0 1.1", "0.0 1.0 1.0", "0.0 1.0 2.0")
   expect sample().audit(blocks(wrong)) fails :wrong_contents
 }
+
+test "the total has every block under one heading" {
+  var ledger = sample()
+  expect ledger.total()
+    == Tally { recorded: 3, delivered: 0, waiting: 2, overwritten: 0, refused: 1 }
+  _ = ledger.enter_contact(clear_contact, [protected])
+  ledger.enter_overwrite(routine)
+  expect ledger.total()
+    == Tally { recorded: 3, delivered: 1, waiting: 0, overwritten: 1, refused: 1 }
+}
