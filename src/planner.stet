@@ -1,0 +1,67 @@
+// The new version's decisions. They're given only what's on board and what has already happened, so
+// they can't see a missed pass or a lost acknowledgment coming.
+import ./ledger { Ledger }
+import ./mission { Block }
+
+// An observation `is_damaged` once it has lost a block, since it can then never get home.
+data Candidate { block: Block, is_routine: Bool, is_damaged: Bool, blocks_left: Size }
+
+// Chooses a block for each slot of a contact, from the recorder's `contents`. Protected blocks go
+// first. Then whole observations go before damaged ones, and those nearest to home before the rest.
+pub fn blocks_to_send(ledger: Ledger, contents: [Block], capacity: u32) -> List<Block> {
+  claim result.size <= capacity
+  claim every block in result { contents.has(block) and is_waiting(ledger, block) }
+
+  // No slot is left empty while a block waits.
+  claim every block in contents {
+    if is_waiting(ledger, block) and not result.has(block) { result.size == capacity }
+  }
+
+  // No routine block is sent while a protected one is left behind.
+  claim every left in contents {
+    if is_waiting(ledger, left) and is_protected(ledger, left) and not result.has(left) {
+      every block in result { is_protected(ledger, block) }
+    }
+  }
+
+  var queue = candidates(ledger, contents.filter(block => is_waiting(ledger, block)))
+  queue.sort_by(it => (it.is_routine, it.is_damaged, it.blocks_left, it.block.observation))
+  queue.first_items(capacity).map(candidate => candidate.block)
+}
+
+fn candidates(ledger: Ledger, waiting: [Block]) -> List<Candidate> {
+  claim result.size == waiting.size
+  claim every at, candidate in result {
+    candidate.block == waiting[at] and candidate.is_routine != is_protected(ledger, waiting[at])
+  }
+
+  var blocks_left = Map<u32, Int>()
+  for block in waiting { blocks_left.increment(block.observation) }
+
+  var damaged = Set<u32>()
+  for observation, _ in blocks_left {
+    if ledger.accounts[observation].blocks.any(state => state.is_lost) { damaged.add(observation) }
+  }
+
+  waiting.map(block => Candidate {
+    block,
+    is_routine: not is_protected(ledger, block),
+    is_damaged: damaged.has(block.observation),
+    blocks_left: blocks_left.get(block.observation) else panic("every block was counted"),
+  })
+}
+
+// Every acknowledged block is erased at once, even if the one before it has to be sent again.
+pub fn blocks_to_erase(ledger: Ledger, sent: [Block]) -> List<Block> {
+  claim every block: Block {
+    result.has(block) == (sent.has(block) and ledger.is_delivered(block))
+  }
+
+  sent.filter(block => ledger.is_delivered(block))
+}
+
+fn is_waiting(ledger: Ledger, block: Block) -> Bool { ledger.state(block) is some(:waiting) }
+
+fn is_protected(ledger: Ledger, block: Block) -> Bool {
+  ledger.accounts.get(block.observation) is some(account) and account.is_protected
+}
