@@ -88,6 +88,31 @@ void ssr_list(const struct ssr *ssr, ssr_visitor *visit, void *context) {
   }
 }
 
+static int compare_blocks(const void *left, const void *right) {
+  const struct ssr_block *a = left, *b = right;
+  if (a->observation != b->observation) return a->observation < b->observation ? -1 : 1;
+  return (a->index > b->index) - (a->index < b->index);
+}
+
+void ssr_erase(struct ssr *ssr, struct ssr_block *blocks, size_t count) {
+  if (count == 0) return;
+  qsort(blocks, count, sizeof *blocks, compare_blocks);
+
+  for (size_t i = 0; i < ssr->area_count; i++) {
+    struct area *area = &ssr->areas[i];
+    uint32_t kept = 0;
+    for (uint32_t offset = 0; offset < area->used; offset++) {
+      struct cell cell = *cell_at(area, offset);
+      if (!bsearch(&cell.block, blocks, count, sizeof *blocks, compare_blocks)) {
+        *cell_at(area, kept++) = cell;
+      }
+    }
+
+    area->used = kept;
+    area->write = advance(area, area->read, kept);
+  }
+}
+
 void ssr_play_back(struct ssr *ssr, uint32_t capacity, ssr_visitor *send, void *context) {
   for (size_t i = 0; i < ssr->area_count; i++) {
     struct area *area = &ssr->areas[i];

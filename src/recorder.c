@@ -36,6 +36,15 @@ static BlockList recorder_Recorder_contents(Recorder *self) {
   return blocks;
 }
 
+static void recorder_Recorder_erase(Recorder *self, BlockList blocks) {
+  struct ssr_block *labels = stet_allocate(blocks.size * sizeof *labels);
+  for (size_t i = 0; i < blocks.size; i++) {
+    labels[i] = (struct ssr_block){blocks.data[i].observation, blocks.data[i].index};
+  }
+
+  ssr_erase(model(self), labels, blocks.size);
+}
+
 static BlockList recorder_Recorder_play_back(Recorder *self, uint32_t capacity) {
   BlockList sent = {0};
   ssr_play_back(model(self), capacity, collect, &sent);

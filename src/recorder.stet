@@ -21,6 +21,7 @@ pub port Recorders {
   ) -> Recording
 
   Recorder.contents(self) readonly -> List<Block>
+  Recorder.erase(edit self, blocks: [Block])
 
   // The old version's decisions. They return the blocks that were sent, and those that were erased.
   Recorder.play_back(edit self, capacity: u32) -> List<Block>

@@ -56,3 +56,11 @@ test "the read position follows the write position around the area" {
   expect recorder.record(0, 2, 3, false) == Recording { stored: 3, overwritten: blocks("1.2") }
   expect recorder.play_back(3) == blocks("2.0 2.1 2.2")
 }
+
+test "erasing from the middle of an area that has wrapped makes room" {
+  var recorder = loaded_recorder()
+  _ = recorder.record(0, 2, 2, false)
+  recorder.erase(blocks("2.0 0.1"))
+  expect recorder.record(0, 3, 1, false) == Recording { stored: 1, overwritten: [] }
+  expect recorder.contents() == blocks("1.2 2.1 3.0 0.0 0.2")
+}

@@ -1,7 +1,14 @@
 // Runs a mission on the C recorder, and enters all that happens in a ledger.
 import ./ledger { Ledger }
 import ./mission { Block, Contact, Mission, Observation }
+import ./planner
 import ./recorder { Recorder }
+
+// Both versions record through the C model. They differ only in what they do during a contact.
+pub table Version | title: Str {
+  legacy          | "old"
+  replacement     | "new"
+}
 
 // What one version did in one contact. `repeated` counts the blocks that were already delivered.
 pub data Playback { sent: Size, acknowledged: Size, repeated: Size }
@@ -9,13 +16,16 @@ pub data Playback { sent: Size, acknowledged: Size, repeated: Size }
 // There's a playback for each of the mission's contacts.
 pub data Outcome { ledger: Ledger, playbacks: List<Playback> }
 
-pub fn run(mission: Mission) -> Outcome {
+pub fn run(mission: Mission, version: Version) -> Outcome {
   var recorder = Recorder.open(mission.areas.map(area => area.size))
   var ledger = Ledger(), playbacks = List<Playback>()
   for event in mission.events {
     match event {
       :observe(observation) => record(edit recorder, edit ledger, observation)
-      :contact(contact) => playbacks.push(old_contact(edit recorder, edit ledger, contact))
+      :contact(contact) => playbacks.push(match version {
+        :legacy => old_contact(edit recorder, edit ledger, contact)
+        :replacement => new_contact(edit recorder, edit ledger, contact)
+      })
     }
   }
 
@@ -35,6 +45,24 @@ fn old_contact(edit recorder: Recorder, edit ledger: Ledger, contact: Contact) -
   (acknowledged, playback) = transmit(edit ledger, contact, sent)
   for block in recorder.acknowledge(acknowledged) { ledger.enter_erasure(block) }
   playback
+}
+
+fn new_contact(edit recorder: Recorder, edit ledger: Ledger, contact: Contact) -> Playback {
+  sent = planner.blocks_to_send(ledger, recorder.contents(), contact.capacity)
+  (_, playback) = transmit(edit ledger, contact, sent)
+  for block in erase_delivered(edit recorder, ledger, sent) { ledger.enter_erasure(block) }
+  playback
+}
+
+// The C model erases whatever it's told to, so this is the only place that tells it.
+fn erase_delivered(edit recorder: Recorder, ledger: Ledger, sent: [Block]) -> List<Block> {
+  claim before Recorder.erase(_, erased) {
+    every block in erased { ledger.is_delivered(block) }
+  }
+
+  finished = planner.blocks_to_erase(ledger, sent)
+  recorder.erase(finished)
+  finished
 }
 
 // Returns which of the blocks were acknowledged, and a summary for the report.

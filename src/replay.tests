@@ -12,7 +12,7 @@ const one_gap = """
   """
 
 test "the old version resends past a gap, and records over the block that it's missing" {
-  outcome = run(parse(one_gap))
+  outcome = run(parse(one_gap), :legacy)
   expect outcome.ledger.total()
     == Tally { recorded: 7, delivered: 6, waiting: 0, overwritten: 1, refused: 0 }
   expect outcome.playbacks == [
@@ -21,24 +21,34 @@ test "the old version resends past a gap, and records over the block that it's m
   ]
 }
 
+test "the new version erases past a gap, and so has room to keep the block that it's missing" {
+  outcome = run(parse(one_gap), :replacement)
+  expect outcome.ledger.total()
+    == Tally { recorded: 7, delivered: 7, waiting: 0, overwritten: 0, refused: 0 }
+  expect outcome.playbacks == [
+    Playback { sent: 4, acknowledged: 3, repeated: 0 },
+    Playback { sent: 4, acknowledged: 4, repeated: 0 },
+  ]
+}
+
 const one_miss = "area a 4\nobserve first a 2 protected\nobserve second a 1\ncontact north 1 missed"
 
 test "a recorder that sends too much is caught" {
   Recorders.play_back.answer_next(blocks("0.0 0.1"))
-  expect run(parse(one_miss)) fails Violation.over_capacity
+  expect run(parse(one_miss), :legacy) fails Violation.over_capacity
 }
 
 test "a recorder that erases an unacknowledged block is caught" {
   Recorders.acknowledge.answer_next(blocks("0.0"))
-  expect run(parse(one_miss)) fails Violation.erased_undelivered
+  expect run(parse(one_miss), :legacy) fails Violation.erased_undelivered
 }
 
 test "a recorder that overwrites a protected block is caught" {
   Recorders.record.answer_next(Recording { stored: 2, overwritten: blocks("0.0") })
-  expect run(parse(one_miss)) fails Violation.overwrote_protected
+  expect run(parse(one_miss), :legacy) fails Violation.overwrote_protected
 }
 
 test "a recorder that drops a block and says nothing is caught" {
   Recorders.contents.answer_next(blocks("0.0 0.1"))
-  expect run(parse(one_miss)) fails Violation.wrong_contents
+  expect run(parse(one_miss), :legacy) fails Violation.wrong_contents
 }
