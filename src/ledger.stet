@@ -146,8 +146,6 @@ pub fn Ledger.audit(self, contents: [Block]) {
 
 pub data Tally { recorded: Int, delivered: Int, waiting: Int, overwritten: Int, refused: Int }
 
-pub fn Tally.lost(self) -> Int { @overwritten + @refused }
-
 pub fn Account.tally(self) -> Tally {
   // Every recorded block is counted once, under the right heading.
   claim result.recorded == @blocks.size
@@ -184,4 +182,29 @@ pub fn Ledger.total(self) -> Tally {
   }
 
   total
+}
+
+// An observation is home once all of its blocks are delivered.
+pub fn Account.is_home(self) -> Bool {
+  claim result == every state in @blocks { state is :acknowledged | :erased }
+
+  @blocks.all(state => state.is_delivered)
+}
+
+// Returns the numbers of the observations that are home by this ledger and not by the other.
+pub fn Ledger.home_unlike(self, other: Ledger) -> List<Int> {
+  require @accounts.size == other.accounts.size
+  claim every number: Int {
+    result.has(number)
+      == (0 <= number < @accounts.size
+        and @accounts[number].is_home()
+        and not other.accounts[number].is_home())
+  }
+
+  var numbers = List<Int>()
+  for number, account in @accounts {
+    if account.is_home() and not other.accounts[number].is_home() { numbers.push(number) }
+  }
+
+  numbers
 }

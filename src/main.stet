@@ -1,17 +1,33 @@
 // onboard [MISSION]
 //
-// Reads a mission, and says what's in it.
+// Runs a mission under the old recorder and the new, and reports what each one gets home.
 import cli
 import io
 import system
+import ./mission { Mission }
 import ./mission_file
+import ./replay { Outcome, Version }
+import ./report { Comparison }
+import ./recorder
+import ./ledger
 
-// Reads a mission from the file, or else from standard input.
+// Compares what the old and new recorders get home. With no MISSION, it reads standard input.
 data Options { mission: cli.File? }
 
 Options is cli.Cli { mission as "MISSION" }
 
 type Failure { exit_code: u8, message: Text }
+
+fn outcome_of(mission: Mission, version: Version) -> Outcome {
+  replay.run(mission, version) catch e {
+    reason = match e {
+      recorder.OutOfMemory(_) => "there isn't enough memory for the areas"
+      ledger.Violation(violation) => violation.message
+    }
+
+    fail Failure { exit_code: 4, message: "the {version.title} version was stopped: {reason}" }
+  }
+}
 
 fn run(options: Options) {
   contents = io.reader_or_stdin(options.mission?.path()).read_all() catch e {
@@ -22,7 +38,9 @@ fn run(options: Options) {
     fail Failure { exit_code: 1, message: "line {e.line_number}: {e.message}" }
   }
 
-  output = "observations: {mission.observations().size}, contacts: {mission.contacts().size}\n"
+  legacy = outcome_of(mission, :legacy)
+  replacement = outcome_of(mission, :replacement)
+  output = Comparison { mission, legacy, replacement }.summary()
   io.with_stdout(add => add(output)) catch e {
     fail Failure { exit_code: 3, message: "the report is incomplete: {e.text()}" }
   }

@@ -1,16 +1,26 @@
-// These tests run the real main on a simulated machine.
+// These tests run the real main on a simulated machine, with the real C model.
 import server/scenarios { CommandResult, run_command }
 
-const short_mission = "area a 4\nobserve x a 2\ncontact north 2\n"
+const storm: Str = embed "../missions/solar-storm.txt"
+const storm_report: Str = embed "../test/solar-storm.out"
 
 fn with_tool(scene: fn()) {
-  scenarios.run(main, autostart: false, files: [("short", short_mission)], scene)
+  scenarios.run(main, autostart: false, files: [("storm", storm)], scene)
 }
 
 test "a mission comes from a file or from standard input" with scenarios {
   with_tool(() => {
-    expect run_command("short") == CommandResult { stdout: "observations: 1, contacts: 1\n" }
-    expect run_command("", input: short_mission) == run_command("short")
+    expect run_command("storm") == CommandResult { stdout: storm_report }
+    expect run_command("", input: storm) == CommandResult { stdout: storm_report }
+  })
+}
+
+test "the report says so when the versions get the same observations home" with scenarios {
+  mission = each("", "area a 4\nobserve both a 2\ncontact north 2\nobserve neither a 1")
+  with_tool(() => {
+    expect run_command("", input: mission).stdout.starts_with(
+      "Only the new version gets home: nothing\n\nOnly the old version gets home: nothing\n\nTotals"
+    )
   })
 }
 
@@ -21,4 +31,12 @@ test "a mission that's wrong or missing gets a message and no report" with scena
     expect run_command("x")
       == CommandResult { exit_code: 2, stderr: "onboard: \"x\": no such file or folder\n" }
   })
+}
+
+test "a version that breaks a rule is named, with the rule" {
+  recorder.Recorders.contents.answer_next([])
+  expect outcome_of(mission_file.parse(storm), :legacy) fails Failure {
+    exit_code: 4,
+    message: "the old version was stopped: it doesn't hold the blocks that it should",
+  }
 }

@@ -18,8 +18,9 @@ expect_text() {
   grep -qF -- "$2" "$1" || { echo "expected '$2' in $1, but got: $(cat "$1")"; exit 1; }
 }
 
-echo 'area a 4' > mission
-expect_exit 0 "$PROGRAM" mission
+here=$(dirname "$0")
+expect_exit 0 "$PROGRAM" "$here/../missions/solar-storm.txt"
+diff "$here/solar-storm.out" out
 
 echo 'area a 0' > wrong
 expect_exit 1 "$PROGRAM" wrong

@@ -1,0 +1,87 @@
+// Puts the two versions' outcomes side by side.
+import unicode
+import ./ledger { Tally }
+import ./mission { Mission }
+import ./replay { Outcome }
+
+pub data Comparison { mission: Mission, legacy: Outcome, replacement: Outcome }
+
+pub fn Comparison.summary(self) -> Text {
+  sections: List<Text> = [
+    @only_home("new", @replacement, "old", @legacy),
+    @only_home("old", @legacy, "new", @replacement),
+    @totals(),
+  ]
+
+  sections.join("\n")
+}
+
+fn Comparison.only_home(
+  self,
+  title: Str,
+  outcome: Outcome,
+  other_title: Str,
+  other: Outcome,
+) -> Text {
+  heading = "Only the {title} version gets home:"
+  numbers = outcome.ledger.home_unlike(other.ledger)
+  if numbers.is_empty() { return "{heading} nothing\n" }
+
+  observations = @mission.observations()
+  var rows: List<List<Text>> = [["observation", "kind", "blocks", "in the {other_title} version"]]
+  for number in numbers {
+    observation = observations[number]
+    rows.push([
+      observation.name,
+      kind(observation.is_protected),
+      "{observation.size}",
+      fates(other.ledger.accounts[number].tally()),
+    ])
+  }
+
+  "{heading}\n{unicode.format_table(rows, [:left, :left, :right])}"
+}
+
+fn Comparison.totals(self) -> Text {
+  var rows: List<List<Text>> = [["Totals", "old", "new"]]
+  new_figures = figures(@replacement)
+  for at, (label, old_figure) in figures(@legacy) {
+    rows.push([label, "{old_figure}", "{new_figures[at].1}"])
+  }
+
+  unicode.format_table(rows, [:left, :right, :right])
+}
+
+fn figures(outcome: Outcome) -> List<(Text, Int)> {
+  accounts = outcome.ledger.accounts
+  total = outcome.ledger.total()
+  [
+    ("observations made", accounts.size),
+    ("  home", accounts.count(account => account.is_home())),
+    ("protected observations made", accounts.count(account => account.is_protected)),
+    ("  home", accounts.count(account => account.is_protected and account.is_home())),
+    ("blocks recorded", total.recorded),
+    ("  delivered", total.delivered),
+    ("  still waiting", total.waiting),
+    ("  lost (overwritten)", total.overwritten),
+    ("  lost (no room)", total.refused),
+    ("blocks sent", outcome.playbacks.sum(playback => playback.sent)),
+    ("  already delivered", outcome.playbacks.sum(playback => playback.repeated)),
+  ]
+}
+
+fn kind(is_protected: Bool) -> Str {
+  if is_protected { "protected" } else { "routine" }
+}
+
+// As in "3 delivered, 1 lost (overwritten)".
+fn fates(tally: Tally) -> Text {
+  counts = [
+    (tally.delivered, "delivered"),
+    (tally.waiting, "waiting"),
+    (tally.overwritten, "lost (overwritten)"),
+    (tally.refused, "lost (no room)"),
+  ]
+
+  counts.filter(((count, _)) => count > 0).map(((count, fate)) => "{count} {fate}").join(", ")
+}
