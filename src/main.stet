@@ -1,4 +1,4 @@
-// onboard [MISSION]
+// onboard [--observations] [--contacts] [MISSION]
 //
 // Runs a mission under the old recorder and the new, and reports what each one gets home.
 import cli
@@ -12,7 +12,11 @@ import ./recorder
 import ./ledger
 
 // Compares what the old and new recorders get home. With no MISSION, it reads standard input.
-data Options { mission: cli.File? }
+data Options {
+  mission: cli.File?,
+  observations: Bool,  // also show what became of every observation's blocks
+  contacts: Bool,      // also show what each version sent in every contact
+}
 
 Options is cli.Cli { mission as "MISSION" }
 
@@ -40,7 +44,11 @@ fn run(options: Options) {
 
   legacy = outcome_of(mission, :legacy)
   replacement = outcome_of(mission, :replacement)
-  output = Comparison { mission, legacy, replacement }.summary()
+  comparison = Comparison { mission, legacy, replacement }
+  var output = comparison.summary()
+  if options.observations { output.add("\n{comparison.every_observation()}") }
+  if options.contacts { output.add("\n{comparison.every_contact()}") }
+
   io.with_stdout(add => add(output)) catch e {
     fail Failure { exit_code: 3, message: "the report is incomplete: {e.text()}" }
   }

@@ -3,6 +3,8 @@ import server/scenarios { CommandResult, run_command }
 
 const storm: Str = embed "../missions/solar-storm.txt"
 const storm_report: Str = embed "../test/solar-storm.out"
+const storm_observations: Str = embed "../test/solar-storm-observations.out"
+const storm_contacts: Str = embed "../test/solar-storm-contacts.out"
 
 fn with_tool(scene: fn()) {
   scenarios.run(main, autostart: false, files: [("storm", storm)], scene)
@@ -12,6 +14,15 @@ test "a mission comes from a file or from standard input" with scenarios {
   with_tool(() => {
     expect run_command("storm") == CommandResult { stdout: storm_report }
     expect run_command("", input: storm) == CommandResult { stdout: storm_report }
+  })
+}
+
+test "the options add every observation and every contact" with scenarios {
+  with_tool(() => {
+    expect run_command("--contacts --observations storm")
+      == CommandResult { stdout: "{storm_report}\n{storm_observations}\n{storm_contacts}" }
+    expect run_command("--contacts storm")
+      == CommandResult { stdout: "{storm_report}\n{storm_contacts}" }
   })
 }
 

@@ -11,7 +11,12 @@ pub table Version | title: Str {
 }
 
 // What one version did in one contact. `repeated` counts the blocks that were already delivered.
-pub data Playback { sent: Size, acknowledged: Size, repeated: Size }
+pub data Playback { sent: List<Burst>, acknowledged: Size, repeated: Size }
+
+// Blocks of one observation that were sent in neighboring slots.
+pub data Burst { observation: u32, size: Size }
+
+pub fn Playback.slots_used(self) -> Int { @sent.sum(burst => burst.size) }
 
 // There's a playback for each of the mission's contacts.
 pub data Outcome { ledger: Ledger, playbacks: List<Playback> }
@@ -69,6 +74,10 @@ fn erase_delivered(edit recorder: Recorder, ledger: Ledger, sent: [Block]) -> Li
 fn transmit(edit ledger: Ledger, contact: Contact, sent: [Block]) -> (List<Bool>, Playback) {
   repeated = sent.count(block => ledger.is_delivered(block))
   acknowledged = ledger.enter_contact(contact, sent)
-  playback = Playback { sent: sent.size, acknowledged: acknowledged.count(flag => flag), repeated }
+  bursts = sent
+    .chunks_by(block => block.observation)
+    .map(blocks => Burst { observation: blocks[0].observation, size: blocks.size })
+
+  playback = Playback { sent: bursts, acknowledged: acknowledged.count(flag => flag), repeated }
   (acknowledged, playback)
 }

@@ -3,6 +3,8 @@ import ./ledger { Tally, Violation }
 import ./mission_file { parse }
 import ./recorder { Recorders, Recording }
 
+fn burst(observation: u32, size: Size) -> Burst { Burst { observation, size } }
+
 const one_gap = """
   area science 4
   observe first science 4
@@ -16,8 +18,8 @@ test "the old version resends past a gap, and records over the block that it's m
   expect outcome.ledger.total()
     == Tally { recorded: 7, delivered: 6, waiting: 0, overwritten: 1, refused: 0 }
   expect outcome.playbacks == [
-    Playback { sent: 4, acknowledged: 3, repeated: 0 },
-    Playback { sent: 4, acknowledged: 4, repeated: 1 },
+    Playback { sent: [burst(0, 4)], acknowledged: 3, repeated: 0 },
+    Playback { sent: [burst(0, 1), burst(1, 3)], acknowledged: 4, repeated: 1 },
   ]
 }
 
@@ -26,8 +28,8 @@ test "the new version erases past a gap, and so has room to keep the block that 
   expect outcome.ledger.total()
     == Tally { recorded: 7, delivered: 7, waiting: 0, overwritten: 0, refused: 0 }
   expect outcome.playbacks == [
-    Playback { sent: 4, acknowledged: 3, repeated: 0 },
-    Playback { sent: 4, acknowledged: 4, repeated: 0 },
+    Playback { sent: [burst(0, 4)], acknowledged: 3, repeated: 0 },
+    Playback { sent: [burst(0, 1), burst(1, 3)], acknowledged: 4, repeated: 0 },
   ]
 }
 

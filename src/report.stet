@@ -1,8 +1,8 @@
 // Puts the two versions' outcomes side by side.
 import unicode
 import ./ledger { Tally }
-import ./mission { Mission }
-import ./replay { Outcome }
+import ./mission { Mission, Observation }
+import ./replay { Outcome, Playback }
 
 pub data Comparison { mission: Mission, legacy: Outcome, replacement: Outcome }
 
@@ -14,6 +14,55 @@ pub fn Comparison.summary(self) -> Text {
   ]
 
   sections.join("\n")
+}
+
+pub fn Comparison.every_observation(self) -> Text {
+  var rows: List<List<Text>> = [["Observation", "kind", "blocks", "old", "new"]]
+  for number, observation in @mission.observations() {
+    rows.push([
+      observation.name,
+      kind(observation.is_protected),
+      "{observation.size}",
+      fates(@legacy.ledger.accounts[number].tally()),
+      fates(@replacement.ledger.accounts[number].tally()),
+    ])
+  }
+
+  unicode.format_table(rows, [:left, :left, :right])
+}
+
+pub fn Comparison.every_contact(self) -> Text {
+  observations = @mission.observations()
+  var rows: List<List<Text>> = [
+    ["Contact", "capacity", "version", "sent", "acknowledged", "in order"],
+  ]
+  for number, contact in @mission.contacts() {
+    name = if contact.is_missed { "{contact.name} (missed)" } else { contact.name }
+    rows.push(
+      playback_row(name, "{contact.capacity}", "old", @legacy.playbacks[number], observations)
+    )
+    rows.push(playback_row("", "", "new", @replacement.playbacks[number], observations))
+  }
+
+  unicode.format_table(rows, [:left, :right, :left, :right, :right])
+}
+
+fn playback_row(
+  contact: Str,
+  capacity: Str,
+  version: Str,
+  playback: Playback,
+  observations: [Observation],
+) -> List<Text> {
+  bursts = playback.sent.map(burst => "{burst.size} {observations[burst.observation].name}")
+  [
+    contact,
+    capacity,
+    version,
+    "{playback.slots_used()}",
+    "{playback.acknowledged}",
+    bursts.join(", "),
+  ]
 }
 
 fn Comparison.only_home(
@@ -65,7 +114,7 @@ fn figures(outcome: Outcome) -> List<(Text, Int)> {
     ("  still waiting", total.waiting),
     ("  lost (overwritten)", total.overwritten),
     ("  lost (no room)", total.refused),
-    ("blocks sent", outcome.playbacks.sum(playback => playback.sent)),
+    ("blocks sent", outcome.playbacks.sum(playback => playback.slots_used())),
     ("  already delivered", outcome.playbacks.sum(playback => playback.repeated)),
   ]
 }
