@@ -1,5 +1,8 @@
 // These tests run the real main on a simulated machine, with the real C model.
+import arrays
+import random
 import server/scenarios { CommandResult, run_command }
+import ./model { AreaNumber, Few, Step }
 
 const storm: Str = embed "../missions/solar-storm.txt"
 const storm_report: Str = embed "../test/solar-storm.out"
@@ -50,4 +53,32 @@ test "a version that breaks a rule is named, with the rule" {
     exit_code: 4,
     message: "the old version was stopped: it doesn't hold the blocks that it should",
   }
+}
+
+fn expect_model_report(area_sizes: [Few; 2], steps: [Step]) {
+  with_tool(() => {
+    ran = run_command("", input: model.mission_text(area_sizes, steps))
+    expect ran.exit_code == 0 and ran.stderr == ""
+    expect ran.stdout.lines().map(line => line.words().list().join(" ")).join("\n")
+      == model.expected_report(area_sizes, steps)
+  })
+}
+
+test "the report matches a plain model" (area_sizes: [Few; 2], steps: List<Step>) with scenarios {
+  expect_model_report(area_sizes, steps)
+}
+
+// Generated lists are short, so these missions are the ones that wrap each area many times.
+test "the report matches a plain model on long missions" with scenarios {
+  var rng = random.new(each(0..20))
+  steps = List.filled_by(150, _ => {
+    few = Few(1 + rng.below(8))
+    match rng.below(10) {
+      0 => Step.missed(few)
+      1..=4 => Step.contact(arrays.map([0; 8], _ => rng.below(5) > 0), few)
+      else => Step.observe(AreaNumber(rng.below(2)), Few(1 + rng.below(4)), rng.below(4) == 0)
+    }
+  })
+
+  expect_model_report([Few(1 + rng.below(8)), 8], steps)
 }
