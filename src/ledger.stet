@@ -54,11 +54,11 @@ pub fn Ledger.state(self, block: Block) -> State? {
 }
 
 pub fn Ledger.is_delivered(self, block: Block) -> Bool {
-  @state(block) is some(:acknowledged | :erased)
+  @state(block) is some(state) and state.is_delivered
 }
 
 pub fn Ledger.is_aboard(self, block: Block) -> Bool {
-  @state(block) is some(:waiting | :acknowledged)
+  @state(block) is some(state) and state.is_aboard
 }
 
 // Opens the next account. The observation's first `stored` blocks are on board.

@@ -12,6 +12,11 @@ pub fn blocks_to_send(ledger: Ledger, contents: [Block], capacity: u32) -> List<
   claim result.size <= capacity
   claim every block in result { contents.has(block) and is_waiting(ledger, block) }
 
+  // No block is sent twice in a contact, given that the recorder lists it once.
+  claim every block in result {
+    result.count(it => it == block) <= contents.count(it => it == block)
+  }
+
   // No slot is left empty while a block waits.
   claim every block in contents {
     if is_waiting(ledger, block) and not result.has(block) { result.size == capacity }
