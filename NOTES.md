@@ -20,3 +20,15 @@ SPEC.md is a brief, so these were decided here. The owner may want them otherwis
 4. Every recorded block is delivered, still waiting or lost, and only one of those.
 5. Both versions face the same observations and lost acknowledgments, and neither sees them coming.
 6. The report names every observation that only one version gets home, and names no other as such.
+
+## Other rules
+- Neither version erases an undelivered block to make room, even one of an observation that can no
+  longer get home. The new version still sends such blocks, after the others of their kind.
+- Acknowledgments arrive when a contact ends, so nothing is resent within the same contact.
+- Erasing from the middle of an area closes the gap, so the room can be used at once.
+- Overwriting a block that has been delivered loses nothing.
+- An observation may be larger than its area. It then loses blocks as it's recorded.
+- An area is declared before it's used. Areas and observations have unique names, but contacts may
+  share one.
+- Sizes run from 1, and capacities from 0, to 4,294,967,295, since the C model counts in 32 bits.
+- A lost slot has to be within its contact's capacity. Lost slots may overlap and come in any order.

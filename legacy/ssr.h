@@ -39,14 +39,14 @@ enum ssr_outcome ssr_record(struct ssr *ssr, size_t area_number, struct ssr_bloc
 void ssr_list(const struct ssr *ssr, ssr_visitor *visit, void *context);
 
 /*
- * Erases the listed blocks, wherever they are and even if they're protected. Later blocks move up to
- * close the gaps, and the write position moves back with them. This reorders `blocks`.
+ * Erases the listed blocks, wherever they are and even if they're protected. Later blocks move up
+ * to close the gaps, and the write position moves back with them. This reorders `blocks`.
  */
 void ssr_erase(struct ssr *ssr, struct ssr_block *blocks, size_t count);
 
 /*
- * The old playback decision. Sends up to `capacity` blocks, taking the areas in order, and each from
- * its read position. Call ssr_acknowledge next, before anything else changes the recorder.
+ * The old playback decision. Sends up to `capacity` blocks, taking the areas in order, and each
+ * from its read position. Call ssr_acknowledge next, before anything changes the recorder.
  */
 void ssr_play_back(struct ssr *ssr, uint32_t capacity, ssr_visitor *send, void *context);
 

@@ -23,7 +23,7 @@ static Recording recorder_Recorder_record(Recorder *self, int64_t area, uint32_t
   for (; recording.stored < size; recording.stored++) {
     struct ssr_block block = {observation, recording.stored}, overwritten;
     enum ssr_outcome outcome = ssr_record(model(self), area, block, is_protected, &overwritten);
-    if (outcome == SSR_REFUSED) break;  // Nothing makes room before a contact, so the rest would be too.
+    if (outcome == SSR_REFUSED) break;  // Only a contact makes room, so the rest can't fit.
     if (outcome == SSR_OVERWROTE) collect(&recording.overwritten, overwritten);
   }
 
