@@ -1,5 +1,4 @@
 // These tests run the real main on a simulated machine, with the real C model.
-import arrays
 import random
 import server/scenarios { CommandResult, run_command }
 import ./model { AreaNumber, Few, Step }
@@ -75,7 +74,11 @@ test "the report matches a plain model on long missions" with scenarios {
     few = Few(1 + rng.below(8))
     match rng.below(10) {
       0 => Step.missed(few)
-      1..=4 => Step.contact(arrays.map([0; 8], _ => rng.below(5) > 0), few)
+      1..=4 => {
+        var acknowledged = [false; 8]
+        for edit flag in acknowledged { flag = rng.below(5) > 0 }
+        Step.contact(acknowledged, few)
+      }
       else => Step.observe(AreaNumber(rng.below(2)), Few(1 + rng.below(4)), rng.below(4) == 0)
     }
   })
