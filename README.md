@@ -92,5 +92,5 @@ compared with a plain model's on generated missions.
 
 ## Size
 The new version ranks all that's on board at each contact. A mission of 5 million blocks and 5,000
-contacts, with 40,000 blocks on board, takes about 25 seconds and 50 MB. One observation takes up to
-about 40 bytes of memory for each of its blocks.
+contacts, with 40,000 blocks on board, takes about 25 seconds and 50 MB. Memory grows with the blocks
+recorded: a single observation of 100 million blocks takes a few gigabytes.
