@@ -11,6 +11,13 @@ pub table State | is_aboard: Bool | is_delivered: Bool | is_lost: Bool {
   refused       | false           | false              | true
 }
 
+// The claims below read those columns as the code does, so this says what each one has to mean.
+claim every state: State {
+  state.is_aboard == (state is :waiting | :acknowledged)
+    and state.is_delivered == (state is :acknowledged | :erased)
+    and state.is_lost == (state is :overwritten | :refused)
+}
+
 pub table Violation   | message: Str {
   stored_too_many     | "it stored more blocks than it was given"
   not_aboard          | "it used a block that wasn't on board"
@@ -34,21 +41,63 @@ pub type Ledger { pub readonly accounts: List<Account> = [] }
   claim every method except [enter_contact] {
     every block: Block { @is_delivered(block) == (old self).is_delivered(block) }
   }
-  // No block drops out of the account, and one that's delivered or lost stays so.
+  // No block drops out of the account, and one that's delivered or lost stays so. One that was
+  // stored is never booked as refused, and one that has left the recorder never comes back.
   claim every method {
     every block: Block { may_become((old self).state(block), @state(block)) }
+  }
+  // An account keeps the size and the protection that it was opened with.
+  claim every method { keeps_accounts(old @accounts, @accounts) }
+  // Only an overwrite loses a block that was waiting.
+  claim every method except [enter_overwrite] {
+    every block: Block {
+      if (old self).state(block) == State.waiting { @is_aboard(block) }
+    }
+  }
+  // A protected block that was stored is on board until it's delivered.
+  claim every method {
+    every block: Block {
+      if (old self).is_aboard(block) and (old self).is_protected(block) {
+        @is_aboard(block) or @is_delivered(block)
+      }
+    }
   }
 
 spec fn may_become(was: State?, now: State?) -> Bool {
   before = was else return true
   after = now else return false
-  (not before.is_delivered or after.is_delivered) and (not before.is_lost or after == before)
+  match before {
+    :waiting => after is :waiting | :acknowledged | :overwritten
+    :acknowledged => after is :acknowledged | :erased
+    :erased | :overwritten | :refused => after == before
+  }
 }
 
-pub fn Ledger.new() -> Ledger { Ledger {} }
+spec fn keeps_accounts(was: [Account], now: [Account]) -> Bool {
+  was.size <= now.size and every number, account in was {
+    now[number].is_protected == account.is_protected
+      and now[number].blocks.size == account.blocks.size
+  }
+}
+
+spec fn differ_only_at(was: Ledger, now: Ledger, block: Block) -> Bool {
+  now.accounts.size == was.accounts.size
+    and every other: Block { other == block or now.state(other) == was.state(other) }
+}
+
+pub fn Ledger.new() -> Ledger {
+  claim result.accounts.is_empty()
+
+  Ledger {}
+}
 
 // Returns none for a block that was never recorded.
 pub fn Ledger.state(self, block: Block) -> State? {
+  claim (result is not none)
+    == (block.observation < @accounts.size
+      and block.index < @accounts[block.observation].blocks.size)
+  claim if result is some(state) { state == @accounts[block.observation].blocks[block.index] }
+
   account = try @accounts.get(block.observation)
   account.blocks.get(block.index)
 }
@@ -61,9 +110,15 @@ pub fn Ledger.is_aboard(self, block: Block) -> Bool {
   @state(block) is some(state) and state.is_aboard
 }
 
+pub fn Ledger.is_protected(self, block: Block) -> Bool {
+  @accounts.get(block.observation) is some(account) and account.is_protected
+}
+
 // Opens the next account. The observation's first `stored` blocks are on board.
 pub fn Ledger.enter_observation(edit self, observation: Observation, stored: u32) {
   claim fails == (stored > observation.size)
+  claim if fails { self == old self }
+  claim (old @accounts).is_prefix_of(@accounts)
   claim if succeeds {
     @accounts.size == (old @accounts).size + 1
       and @accounts.last() is some(account)
@@ -82,6 +137,15 @@ pub fn Ledger.enter_observation(edit self, observation: Observation, stored: u32
 
 pub fn Ledger.enter_overwrite(edit self, block: Block) {
   claim if succeeds { (old self).is_aboard(block) and not @is_aboard(block) }
+  claim match (old self).state(block) {
+    some(:acknowledged) => succeeds and @state(block) == State.erased
+    some(:waiting) if (old self).is_protected(block) => fails :overwrote_protected
+    some(:waiting) => succeeds and @state(block) == State.overwritten
+    else => fails :not_aboard
+  }
+
+  claim if fails { self == old self }
+  claim differ_only_at(old self, self, block)
 
   if not @is_aboard(block) { fail Violation.not_aboard }
   is_delivered = @is_delivered(block)
@@ -93,6 +157,8 @@ pub fn Ledger.enter_overwrite(edit self, block: Block) {
 pub fn Ledger.enter_erasure(edit self, block: Block) {
   claim succeeds == ((old self).state(block) == State.acknowledged)
   claim if succeeds { @state(block) == State.erased }
+  claim if fails { self == old self }
+  claim differ_only_at(old self, self, block)
 
   if not @is_aboard(block) { fail Violation.not_aboard }
   if not @is_delivered(block) { fail Violation.erased_undelivered }
@@ -114,6 +180,18 @@ pub fn Ledger.enter_contact(edit self, contact: Contact, sent: [Block]) -> List<
     every block: Block {
       @is_delivered(block)
         == ((old self).is_delivered(block) or is_acknowledged(contact, sent, block))
+    }
+  }
+
+  // Those stay on board, and every other block is left as it was.
+  claim @accounts.size == (old @accounts).size
+  claim if succeeds {
+    every block: Block {
+      if is_acknowledged(contact, sent, block) {
+        @state(block) == State.acknowledged
+      } else {
+        @state(block) == (old self).state(block)
+      }
     }
   }
 

@@ -24,8 +24,8 @@ pub fn blocks_to_send(ledger: Ledger, contents: [Block], capacity: u32) -> List<
 
   // No routine block is sent while a protected one is left behind.
   claim every left in contents {
-    if is_waiting(ledger, left) and is_protected(ledger, left) and not result.has(left) {
-      every block in result { is_protected(ledger, block) }
+    if is_waiting(ledger, left) and ledger.is_protected(left) and not result.has(left) {
+      every block in result { ledger.is_protected(block) }
     }
   }
 
@@ -37,7 +37,7 @@ pub fn blocks_to_send(ledger: Ledger, contents: [Block], capacity: u32) -> List<
 fn candidates(ledger: Ledger, waiting: [Block]) -> List<Candidate> {
   claim result.size == waiting.size
   claim every at, candidate in result {
-    candidate.block == waiting[at] and candidate.is_routine != is_protected(ledger, waiting[at])
+    candidate.block == waiting[at] and candidate.is_routine != ledger.is_protected(waiting[at])
   }
 
   var blocks_left = Map<u32, Int>()
@@ -50,7 +50,7 @@ fn candidates(ledger: Ledger, waiting: [Block]) -> List<Candidate> {
 
   waiting.map(block => Candidate {
     block,
-    is_routine: not is_protected(ledger, block),
+    is_routine: not ledger.is_protected(block),
     is_damaged: damaged.has(block.observation),
     blocks_left: blocks_left.get(block.observation) else panic("every block was counted"),
   })
@@ -66,7 +66,3 @@ pub fn blocks_to_erase(ledger: Ledger, sent: [Block]) -> List<Block> {
 }
 
 fn is_waiting(ledger: Ledger, block: Block) -> Bool { ledger.state(block) is some(:waiting) }
-
-fn is_protected(ledger: Ledger, block: Block) -> Bool {
-  ledger.accounts.get(block.observation) is some(account) and account.is_protected
-}
