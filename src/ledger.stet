@@ -229,6 +229,7 @@ pub fn Account.tally(self) -> Tally {
   claim result.recorded == @blocks.size
   claim result.recorded == result.delivered + result.waiting + result.overwritten + result.refused
   claim result.delivered == @blocks.count(state => state is :acknowledged | :erased)
+  claim result.waiting == @blocks.count(state => state == :waiting)
   claim result.overwritten == @blocks.count(state => state == :overwritten)
   claim result.refused == @blocks.count(state => state == :refused)
 
@@ -248,6 +249,11 @@ pub fn Account.tally(self) -> Tally {
 pub fn Ledger.total(self) -> Tally {
   claim result.recorded == @accounts.sum(account => account.blocks.size)
   claim result.recorded == result.delivered + result.waiting + result.overwritten + result.refused
+  claim result.delivered
+    == @accounts.sum(account => account.blocks.count(state => state is :acknowledged | :erased))
+  claim result.waiting == blocks_in(@accounts, :waiting)
+  claim result.overwritten == blocks_in(@accounts, :overwritten)
+  claim result.refused == blocks_in(@accounts, :refused)
 
   var total = Tally { recorded: 0, delivered: 0, waiting: 0, overwritten: 0, refused: 0 }
   for account in @accounts {
@@ -260,6 +266,10 @@ pub fn Ledger.total(self) -> Tally {
   }
 
   total
+}
+
+spec fn blocks_in(accounts: [Account], wanted: State) -> Int {
+  accounts.sum(account => account.blocks.count(state => state == wanted))
 }
 
 // An observation is home once all of its blocks are delivered.
@@ -278,6 +288,9 @@ pub fn Ledger.home_unlike(self, other: Ledger) -> List<Int> {
         and @accounts[number].is_home()
         and not other.accounts[number].is_home())
   }
+
+  // Each is named once, in the order that they were made.
+  claim every at in 1..result.size { result[at - 1] < result[at] }
 
   var numbers = List<Int>()
   for number, account in @accounts {
