@@ -1,5 +1,7 @@
 // The ground's account of every recorded block. Each version has its own. Whatever the recorder
 // reports is entered here, and an entry that would break a rule is refused.
+part audit_proof
+
 import ./mission { Block, Contact, Observation }
 
 // A block that's `acknowledged` still takes up room, and one that's `erased` no longer does.
@@ -214,12 +216,28 @@ spec fn is_acknowledged(contact: Contact, sent: [Block], block: Block) -> Bool {
 
 // Checks that the recorder holds just the blocks that are on board by this account, once each.
 pub fn Ledger.audit(self, contents: [Block]) {
+  claim succeeds == @agrees_with(contents)
+
+  proof counting_is_enough(self, contents)
   aboard = @accounts.sum(account => account.blocks.count(state => state.is_aboard))
   if contents.size != aboard
       or Set.of(contents).size != aboard
       or not contents.all(block => @is_aboard(block)) {
     fail Violation.wrong_contents
   }
+}
+
+// Nothing is listed twice, all that's listed is on board, and all that's on board is listed.
+pub spec fn Ledger.agrees_with(self, contents: [Block]) -> Bool {
+  contents.all_distinct(block => block)
+    and every block in contents { @is_aboard(block) }
+    and every number, account in @accounts {
+      every index, state in account.blocks {
+        if state.is_aboard {
+          any block in contents { block.observation == number and block.index == index }
+        }
+      }
+    }
 }
 
 pub data Tally { recorded: Int, delivered: Int, waiting: Int, overwritten: Int, refused: Int }
