@@ -79,6 +79,12 @@ enum ssr_outcome ssr_record(struct ssr *ssr, size_t area_number, struct ssr_bloc
   return outcome;
 }
 
+size_t ssr_count(const struct ssr *ssr) {
+  size_t count = 0;
+  for (size_t i = 0; i < ssr->area_count; i++) count += ssr->areas[i].used;
+  return count;
+}
+
 void ssr_list(const struct ssr *ssr, ssr_visitor *visit, void *context) {
   for (size_t i = 0; i < ssr->area_count; i++) {
     const struct area *area = &ssr->areas[i];

@@ -35,6 +35,9 @@ void ssr_close(struct ssr *ssr);
 enum ssr_outcome ssr_record(struct ssr *ssr, size_t area_number, struct ssr_block block,
                             bool is_protected, struct ssr_block *overwritten);
 
+/* Returns how many blocks are stored, in all of the areas. */
+size_t ssr_count(const struct ssr *ssr);
+
 /* Reports every stored block, an area at a time and oldest first. */
 void ssr_list(const struct ssr *ssr, ssr_visitor *visit, void *context);
 

@@ -3,7 +3,7 @@ part of ledger
 
 // Where each block on board is in the accounts, as an observation's number and the block's own.
 spec fn places_aboard(accounts: [Account]) -> [(Int, Int)] {
-  claim result.size == accounts.sum(account => account.blocks.count(state => state.is_aboard))
+  claim result.size == count_aboard(accounts)
   claim every place in result {
     0 <= place.0 < accounts.size
       and 0 <= place.1 < accounts[place.0].blocks.size
@@ -48,8 +48,7 @@ proof fn counting_is_enough(ledger: Ledger, contents: [Block]) {
   claim ledger.agrees_with(contents)
     == (contents.all_distinct(block => block)
       and every block in contents { ledger.is_aboard(block) }
-      and contents.size
-        == ledger.accounts.sum(account => account.blocks.count(state => state.is_aboard)))
+      and contents.size == count_aboard(ledger.accounts))
 
   places = places_aboard(ledger.accounts)
   if contents.all_distinct(block => block) and every block in contents { ledger.is_aboard(block) } {

@@ -32,7 +32,9 @@ pub table Violation   | message: Str {
 pub data Account { is_protected: Bool, blocks: List<State> }
 
 // There's an account for each observation, in order.
-pub type Ledger { pub readonly accounts: List<Account> = [] }
+pub type Ledger { pub readonly accounts: List<Account> = [], blocks_aboard: Int = 0 }
+  // This count spares each audit from reading the whole mission's blocks.
+  claim @blocks_aboard == count_aboard(@accounts)
   // No protected block is overwritten before delivery.
   claim every account in @accounts {
     if account.is_protected {
@@ -73,6 +75,10 @@ spec fn may_become(was: State?, now: State?) -> Bool {
     :acknowledged => after is :acknowledged | :erased
     :erased | :overwritten | :refused => after == before
   }
+}
+
+spec fn count_aboard(accounts: [Account]) -> Int {
+  accounts.sum(account => account.blocks.count(state => state.is_aboard))
 }
 
 spec fn keeps_accounts(was: [Account], now: [Account]) -> Bool {
@@ -135,6 +141,7 @@ pub fn Ledger.enter_observation(edit self, observation: Observation, stored: u32
   blocks =
     List.filled_by(observation.size, at => if at < stored { State.waiting } else { State.refused })
   @accounts.push(Account { is_protected: observation.is_protected, blocks })
+  @blocks_aboard += stored
 }
 
 pub fn Ledger.enter_overwrite(edit self, block: Block) {
@@ -154,6 +161,7 @@ pub fn Ledger.enter_overwrite(edit self, block: Block) {
   edit account = @accounts[block.observation]
   if account.is_protected and not is_delivered { fail Violation.overwrote_protected }
   account.blocks[block.index] = if is_delivered { :erased } else { :overwritten }
+  @blocks_aboard -= 1
 }
 
 pub fn Ledger.enter_erasure(edit self, block: Block) {
@@ -165,6 +173,7 @@ pub fn Ledger.enter_erasure(edit self, block: Block) {
   if not @is_aboard(block) { fail Violation.not_aboard }
   if not @is_delivered(block) { fail Violation.erased_undelivered }
   @accounts[block.observation].blocks[block.index] = :erased
+  @blocks_aboard -= 1
 }
 
 // `sent` has a block for each slot that was used. Returns which of them were acknowledged.
@@ -202,6 +211,16 @@ pub fn Ledger.enter_contact(edit self, contact: Contact, sent: [Block]) -> List<
 
   acknowledged = contact.acknowledgments(sent.size)
   for at, block in sent {
+    invariant @blocks_aboard == count_aboard(@accounts)
+    invariant @accounts.size == (old @accounts).size and keeps_accounts(old @accounts, @accounts)
+    invariant every other: Block {
+      if is_acknowledged(contact, sent[..at], other) {
+        @state(other) == State.acknowledged
+      } else {
+        @state(other) == (old self).state(other)
+      }
+    }
+
     if acknowledged[at] {
       @accounts[block.observation].blocks[block.index] = :acknowledged
     }
@@ -219,12 +238,42 @@ pub fn Ledger.audit(self, contents: [Block]) {
   claim succeeds == @agrees_with(contents)
 
   proof counting_is_enough(self, contents)
-  aboard = @accounts.sum(account => account.blocks.count(state => state.is_aboard))
-  if contents.size != aboard
-      or Set.of(contents).size != aboard
+  if contents.size != @blocks_aboard
+      or has_repeats(contents)
       or not contents.all(block => @is_aboard(block)) {
     fail Violation.wrong_contents
   }
+}
+
+// The recorder lists each observation's blocks together and in order, which shows that none is
+// repeated at far less cost than a set of them all.
+fn has_repeats(blocks: [Block]) -> Bool {
+  claim result != blocks.all_distinct(block => block)
+
+  not is_grouped_in_order(blocks) and Set.of(blocks).size != blocks.size
+}
+
+fn is_grouped_in_order(blocks: [Block]) -> Bool {
+  claim if result { blocks.all_distinct(block => block) }
+
+  var seen = Set<u32>()
+  for at, block in blocks {
+    invariant every earlier in blocks[..at] { seen.has(earlier.observation) }
+    invariant blocks[..at].all_distinct(it => it)
+    invariant every i in 0..at {
+      if blocks[i].observation == blocks[at - 1].observation {
+        blocks[i].index <= blocks[at - 1].index
+      }
+    }
+
+    if at > 0 and blocks[at - 1].observation == block.observation {
+      if block.index <= blocks[at - 1].index { return false }
+    } else if not seen.add(block.observation) {
+      return false
+    }
+  }
+
+  true
 }
 
 // Nothing is listed twice, all that's listed is on board, and all that's on board is listed.

@@ -49,6 +49,14 @@ test "the audit finds a block that's missing, repeated or shouldn't be there" {
   expect sample().audit(blocks(wrong)) fails :wrong_contents
 }
 
+test "the audit takes the blocks in any order, and finds a repeat wherever it is" {
+  var ledger = sample()
+  ledger.enter_observation(Observation { name: "c", area: 0, size: 2, is_protected: false }, 2)
+  ledger.audit(blocks(each("0.0 1.0 2.0 2.1", "2.1 2.0 1.0 0.0", "2.0 0.0 2.1 1.0")))
+  wrong = each("0.0 1.0 2.0 2.0", "2.0 0.0 1.0 2.0", "0.0 2.0 2.1 2.0")
+  expect ledger.audit(blocks(wrong)) fails :wrong_contents
+}
+
 test "the total has every block under one heading" {
   var ledger = sample()
   expect ledger.total()

@@ -30,10 +30,16 @@ static Recording recorder_Recorder_record(Recorder *self, int64_t area, uint32_t
   return recording;
 }
 
+static void write_next(void *next, struct ssr_block block) {
+  *(*(Block **)next)++ = (Block){.observation = block.observation, .index = block.index};
+}
+
+// This runs at every contact, and counting first is quicker than growing a list.
 static BlockList recorder_Recorder_contents(Recorder *self) {
-  BlockList blocks = {0};
-  ssr_list(model(self), collect, &blocks);
-  return blocks;
+  size_t count = ssr_count(model(self));
+  Block *blocks = stet_allocate(count * sizeof *blocks), *next = blocks;
+  ssr_list(model(self), write_next, &next);
+  return (BlockList){.data = blocks, .size = count};
 }
 
 static void recorder_Recorder_erase(Recorder *self, BlockList blocks) {

@@ -34,8 +34,16 @@ pub fn run(mission: Mission, version: Version) -> Outcome {
     }
   }
 
-  ledger.audit(recorder.contents())
+  _ = audited_contents(recorder, ledger)
   Outcome { ledger, playbacks }
+}
+
+fn audited_contents(recorder: Recorder, ledger: Ledger) -> List<Block> {
+  claim if succeeds { ledger.agrees_with(result) }
+
+  contents = recorder.contents()
+  ledger.audit(contents)
+  contents
 }
 
 fn record(edit recorder: Recorder, edit ledger: Ledger, observation: Observation) {
@@ -46,6 +54,7 @@ fn record(edit recorder: Recorder, edit ledger: Ledger, observation: Observation
 }
 
 fn old_contact(edit recorder: Recorder, edit ledger: Ledger, contact: Contact) -> Playback {
+  _ = audited_contents(recorder, ledger)
   sent = recorder.play_back(contact.capacity)
   (acknowledged, playback) = transmit(edit ledger, contact, sent)
   for block in recorder.acknowledge(acknowledged) { ledger.enter_erasure(block) }
@@ -53,7 +62,7 @@ fn old_contact(edit recorder: Recorder, edit ledger: Ledger, contact: Contact) -
 }
 
 fn new_contact(edit recorder: Recorder, edit ledger: Ledger, contact: Contact) -> Playback {
-  sent = planner.blocks_to_send(ledger, recorder.contents(), contact.capacity)
+  sent = planner.blocks_to_send(ledger, audited_contents(recorder, ledger), contact.capacity)
   (_, playback) = transmit(edit ledger, contact, sent)
   for block in erase_delivered(edit recorder, ledger, sent) { ledger.enter_erasure(block) }
   playback

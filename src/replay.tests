@@ -54,3 +54,15 @@ test "a recorder that drops a block and says nothing is caught" {
   Recorders.contents.answer_next(blocks("0.0 0.1"))
   expect run(parse(one_miss), :legacy) fails Violation.wrong_contents
 }
+
+test "a recorder whose contents are wrong at one contact is caught, though they're right again later" {
+  Recorders.contents.answer_next(blocks("0.0 0.1 1.0"))
+  Recorders.contents.answer_next(blocks(each("0.0 0.1", "0.0 0.1 0.1", "0.0 0.1 1.0 2.0")))
+  expect run(parse("{one_miss}\ncontact south 3"), each(Version.all)) fails Violation.wrong_contents
+}
+
+test "a recorder that drops a block after the last contact is caught" {
+  Recorders.contents.answer_next(blocks("0.0 0.1 1.0"))
+  Recorders.contents.answer_next(blocks("0.0 0.1"))
+  expect run(parse(one_miss), each(Version.all)) fails Violation.wrong_contents
+}
