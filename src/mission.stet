@@ -21,10 +21,24 @@ pub data Contact { name: Text, capacity: u32, is_missed: Bool = false, lost: Lis
 pub data Slots { first: Count, last: Count } where first <= last
 
 pub fn Mission.observations(self) -> List<Observation> {
+  claim result.size == @events.count(event => event is :observe(_))
+  claim every at, event in @events {
+    if event is :observe(observation) {
+      result.get(@events[..at].count(earlier => earlier is :observe(_))) == observation
+    }
+  }
+
   @events.filter_map(event => if event is :observe(observation) { observation } else { none })
 }
 
 pub fn Mission.contacts(self) -> List<Contact> {
+  claim result.size == @events.count(event => event is :contact(_))
+  claim every at, event in @events {
+    if event is :contact(contact) {
+      result.get(@events[..at].count(earlier => earlier is :contact(_))) == contact
+    }
+  }
+
   @events.filter_map(event => if event is :contact(contact) { contact } else { none })
 }
 

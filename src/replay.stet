@@ -1,5 +1,5 @@
 // Runs a mission on the C recorder, and enters all that happens in a ledger.
-import ./ledger { Ledger }
+import ./ledger { Account, Ledger }
 import ./mission { Block, Contact, Mission, Observation }
 import ./planner
 import ./recorder { Recorder }
@@ -22,6 +22,20 @@ pub fn Playback.slots_used(self) -> Int { @sent.sum(burst => burst.size) }
 pub data Outcome { ledger: Ledger, playbacks: List<Playback> }
 
 pub fn run(mission: Mission, version: Version) -> Outcome {
+  // There's an account for each observation, in order, with its size and protection.
+  claim if succeeds {
+    are_accounts_of(result.ledger.accounts, mission.observations())
+  }
+
+  // There's a playback for each contact, in order, which keeps to that contact's capacity and
+  // losses.
+  claim if succeeds { are_playbacks_of(result.playbacks, mission.contacts()) }
+
+  // The new version never sends a block that has been delivered.
+  claim if succeeds and version == :replacement {
+    every playback in result.playbacks { playback.repeated == 0 }
+  }
+
   var recorder = Recorder.open(mission.areas.map(area => area.size))
   var ledger = Ledger(), playbacks = List<Playback>()
   for event in mission.events {
@@ -36,6 +50,24 @@ pub fn run(mission: Mission, version: Version) -> Outcome {
 
   _ = audited_contents(recorder, ledger)
   Outcome { ledger, playbacks }
+}
+
+spec fn are_accounts_of(accounts: [Account], observations: [Observation]) -> Bool {
+  accounts.size == observations.size and every number, observation in observations {
+    accounts[number].blocks.size == observation.size
+      and accounts[number].is_protected == observation.is_protected
+  }
+}
+
+spec fn are_playbacks_of(playbacks: [Playback], contacts: [Contact]) -> Bool {
+  playbacks.size == contacts.size
+    and every number, contact in contacts { is_playback_of(playbacks[number], contact) }
+}
+
+spec fn is_playback_of(playback: Playback, contact: Contact) -> Bool {
+  slots = playback.sent.sum(burst => burst.size)
+  slots <= contact.capacity
+    and playback.acknowledged == range_list(0, slots).count(at => contact.acknowledges(at + 1))
 }
 
 fn audited_contents(recorder: Recorder, ledger: Ledger) -> List<Block> {
@@ -54,6 +86,8 @@ fn record(edit recorder: Recorder, edit ledger: Ledger, observation: Observation
 }
 
 fn old_contact(edit recorder: Recorder, edit ledger: Ledger, contact: Contact) -> Playback {
+  claim if succeeds { is_playback_of(result, contact) }
+
   _ = audited_contents(recorder, ledger)
   sent = recorder.play_back(contact.capacity)
   (acknowledged, playback) = transmit(edit ledger, contact, sent)
@@ -62,6 +96,8 @@ fn old_contact(edit recorder: Recorder, edit ledger: Ledger, contact: Contact) -
 }
 
 fn new_contact(edit recorder: Recorder, edit ledger: Ledger, contact: Contact) -> Playback {
+  claim if succeeds { is_playback_of(result, contact) and result.repeated == 0 }
+
   sent = planner.blocks_to_send(ledger, audited_contents(recorder, ledger), contact.capacity)
   (_, playback) = transmit(edit ledger, contact, sent)
   for block in erase_delivered(edit recorder, ledger, sent) { ledger.enter_erasure(block) }
@@ -81,6 +117,11 @@ fn erase_delivered(edit recorder: Recorder, ledger: Ledger, sent: [Block]) -> Li
 
 // Returns which of the blocks were acknowledged, and a summary for the report.
 fn transmit(edit ledger: Ledger, contact: Contact, sent: [Block]) -> (List<Bool>, Playback) {
+  claim if succeeds { is_playback_of(result.1, contact) }
+  claim if succeeds {
+    result.1.repeated == sent.count(block => (old ledger).is_delivered(block))
+  }
+
   repeated = sent.count(block => ledger.is_delivered(block))
   acknowledged = ledger.enter_contact(contact, sent)
   bursts = sent
@@ -88,5 +129,7 @@ fn transmit(edit ledger: Ledger, contact: Contact, sent: [Block]) -> (List<Bool>
     .map(blocks => Burst { observation: blocks[0].observation, size: blocks.size })
 
   playback = Playback { sent: bursts, acknowledged: acknowledged.count(flag => flag), repeated }
+  prove playback.sent.sum(burst => burst.size) == sent.size
+  prove acknowledged == range_list(0, sent.size).map(at => contact.acknowledges(at + 1))
   (acknowledged, playback)
 }
