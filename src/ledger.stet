@@ -229,7 +229,7 @@ pub fn Ledger.enter_contact(edit self, contact: Contact, sent: [Block]) -> List<
   acknowledged
 }
 
-spec fn is_acknowledged(contact: Contact, sent: [Block], block: Block) -> Bool {
+pub spec fn is_acknowledged(contact: Contact, sent: [Block], block: Block) -> Bool {
   any at in 0..sent.size { sent[at] == block and contact.acknowledges(at + 1) }
 }
 

@@ -1,6 +1,6 @@
 // Runs a mission on the C recorder, and enters all that happens in a ledger.
-import ./ledger { Account, Ledger }
-import ./mission { Block, Contact, Mission, Observation }
+import ./ledger { Account, Ledger, is_acknowledged }
+import ./mission { Block, Contact, Event, Mission, Observation }
 import ./planner
 import ./recorder { Recorder }
 
@@ -36,9 +36,28 @@ pub fn run(mission: Mission, version: Version) -> Outcome {
     every playback in result.playbacks { playback.repeated == 0 }
   }
 
+  // The ledger is given each of the mission's events in its turn, whichever the version.
+  claim before Ledger.enter_observation(_, observation, _) {
+    mission.events.get(events_entered()) == Event.observe(observation)
+  }
+
+  claim before Ledger.enter_contact(_, contact, _) {
+    mission.events.get(events_entered()) == Event.contact(contact)
+  }
+
+  claim if succeeds { events_entered() == mission.events.size }
+
+  // A block is delivered just if one of those contacts carried it in a slot that was acknowledged.
+  claim if succeeds {
+    every block: Block { result.ledger.is_delivered(block) == was_acknowledged(block) }
+  }
+
   var recorder = Recorder.open(mission.areas.map(area => area.size))
   var ledger = Ledger(), playbacks = List<Playback>()
-  for event in mission.events {
+  for at, event in mission.events {
+    invariant events_entered() == at
+    invariant every block: Block { ledger.is_delivered(block) == was_acknowledged(block) }
+
     match event {
       :observe(observation) => record(edit recorder, edit ledger, observation)
       :contact(contact) => playbacks.push(match version {
@@ -50,6 +69,14 @@ pub fn run(mission: Mission, version: Version) -> Outcome {
 
   _ = audited_contents(recorder, ledger)
   Outcome { ledger, playbacks }
+}
+
+spec fn events_entered() -> Int {
+  Ledger.enter_observation.calls.size + Ledger.enter_contact.calls.size
+}
+
+spec fn was_acknowledged(block: Block) -> Bool {
+  any Ledger.enter_contact(_, contact, sent) returned _ { is_acknowledged(contact, sent, block) }
 }
 
 spec fn are_accounts_of(accounts: [Account], observations: [Observation]) -> Bool {
