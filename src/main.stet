@@ -34,6 +34,19 @@ fn outcome_of(mission: Mission, version: Version) -> Outcome {
 }
 
 fn run(options: Options) {
+  // Both versions run the mission that was read, and each outcome is reported under its own name.
+  claim before replay.run(given, _) { last mission_file.parse returned parsed and parsed == given }
+  claim before Comparison.summary(compared) {
+    last mission_file.parse returned parsed
+      and parsed == compared.mission
+      and is_outcome(:legacy, compared.legacy)
+      and is_outcome(:replacement, compared.replacement)
+  }
+
+  // Nothing is printed if either version was stopped.
+  claim if replay.run failed _ { fails }
+  claim before io.with_stdout { replay.run never failed }
+
   contents = io.reader_or_stdin(options.mission?.path()).read_all() catch e {
     fail Failure { exit_code: 2, message: "{e}" }
   }
@@ -52,6 +65,10 @@ fn run(options: Options) {
   io.with_stdout(add => add(output)) catch e {
     fail Failure { exit_code: 3, message: "the report is incomplete: {e.text()}" }
   }
+}
+
+spec fn is_outcome(version: Version, outcome: Outcome) -> Bool {
+  any replay.run(_, ran) returned given { ran == version and given == outcome }
 }
 
 fn main() -> u8 {

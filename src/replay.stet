@@ -1,5 +1,5 @@
 // Runs a mission on the C recorder, and enters all that happens in a ledger.
-import ./ledger { Account, Ledger, is_acknowledged }
+import ./ledger { Account, Ledger, State, is_acknowledged }
 import ./mission { Block, Contact, Event, Mission, Observation }
 import ./planner
 import ./recorder { Recorder }
@@ -52,10 +52,30 @@ pub fn run(mission: Mission, version: Version) -> Outcome {
     every block: Block { result.ledger.is_delivered(block) == was_acknowledged(block) }
   }
 
+  // The recorder has the mission's areas, and is given each observation in its turn.
+  claim before Recorder.open(sizes) { sizes == mission.areas.map(area => area.size) }
+  claim before Recorder.record(_, area, number, size, is_protected) {
+    number == Ledger.enter_observation.calls.size
+      and mission.events.get(events_entered()) is some(:observe(observation))
+      and area == observation.area
+      and size == observation.size
+      and is_protected == observation.is_protected
+  }
+
+  // Each version makes its own decisions, and only `erase_delivered` names blocks to erase.
+  claim if version == :legacy { new_contact never called } else { old_contact never called }
+  claim never uses Recorder.erase except [erase_delivered]
+
+  // The run ends with an audit.
+  claim if succeeds {
+    last Recorder.contents returned contents and result.ledger.agrees_with(contents)
+  }
+
   var recorder = Recorder.open(mission.areas.map(area => area.size))
   var ledger = Ledger(), playbacks = List<Playback>()
   for at, event in mission.events {
     invariant events_entered() == at
+    invariant ledger.accounts.size == Ledger.enter_observation.calls.size
     invariant every block: Block { ledger.is_delivered(block) == was_acknowledged(block) }
 
     match event {
@@ -79,6 +99,12 @@ spec fn was_acknowledged(block: Block) -> Bool {
   any Ledger.enter_contact(_, contact, sent) returned _ { is_acknowledged(contact, sent, block) }
 }
 
+spec fn adds_acknowledged(was: Ledger, now: Ledger) -> Bool {
+  every block: Block {
+    now.is_delivered(block) == (was.is_delivered(block) or was_acknowledged(block))
+  }
+}
+
 spec fn are_accounts_of(accounts: [Account], observations: [Observation]) -> Bool {
   accounts.size == observations.size and every number, observation in observations {
     accounts[number].blocks.size == observation.size
@@ -98,6 +124,7 @@ spec fn is_playback_of(playback: Playback, contact: Contact) -> Bool {
 }
 
 fn audited_contents(recorder: Recorder, ledger: Ledger) -> List<Block> {
+  claim if succeeds { last Recorder.contents returned listed and listed == result }
   claim if succeeds { ledger.agrees_with(result) }
 
   contents = recorder.contents()
@@ -106,6 +133,10 @@ fn audited_contents(recorder: Recorder, ledger: Ledger) -> List<Block> {
 }
 
 fn record(edit recorder: Recorder, edit ledger: Ledger, observation: Observation) {
+  claim every block: Block {
+    ledger.is_delivered(block) == (old ledger).is_delivered(block)
+  }
+
   number = u32(ledger.accounts.size)
   recording = recorder.record(observation.area, number, observation.size, observation.is_protected)
   ledger.enter_observation(observation, recording.stored)
@@ -114,6 +145,23 @@ fn record(edit recorder: Recorder, edit ledger: Ledger, observation: Observation
 
 fn old_contact(edit recorder: Recorder, edit ledger: Ledger, contact: Contact) -> Playback {
   claim if succeeds { is_playback_of(result, contact) }
+  claim if succeeds { adds_acknowledged(old ledger, ledger) }
+
+  // The C model is audited and given the whole capacity. The ledger is given what it sends, and
+  // it's told of just the acknowledgments that the ledger entered.
+  claim before Recorder.play_back(_, capacity) {
+    capacity == contact.capacity
+      and last Recorder.contents returned contents
+      and (old ledger).agrees_with(contents)
+  }
+
+  claim before Ledger.enter_contact(_, _, sent) {
+    last Recorder.play_back returned played and played == sent
+  }
+
+  claim before Recorder.acknowledge(_, flags) {
+    last Ledger.enter_contact returned entered and entered == flags
+  }
 
   _ = audited_contents(recorder, ledger)
   sent = recorder.play_back(contact.capacity)
@@ -124,10 +172,44 @@ fn old_contact(edit recorder: Recorder, edit ledger: Ledger, contact: Contact) -
 
 fn new_contact(edit recorder: Recorder, edit ledger: Ledger, contact: Contact) -> Playback {
   claim if succeeds { is_playback_of(result, contact) and result.repeated == 0 }
+  claim if succeeds { adds_acknowledged(old ledger, ledger) }
+
+  // The planner is given audited contents and the whole capacity, and the ledger is given its
+  // choice.
+  claim before planner.blocks_to_send(known, contents, capacity) {
+    known == old ledger
+      and capacity == contact.capacity
+      and last Recorder.contents returned listed
+      and listed == contents
+      and known.agrees_with(contents)
+  }
+
+  claim before Ledger.enter_contact(_, _, sent) {
+    last planner.blocks_to_send returned chosen and chosen == sent
+  }
+
+  // Every block that's acknowledged is erased at once.
+  claim if succeeds {
+    every block: Block {
+      if ledger.state(block) == State.acknowledged {
+        (old ledger).state(block) == State.acknowledged
+      }
+    }
+  }
 
   sent = planner.blocks_to_send(ledger, audited_contents(recorder, ledger), contact.capacity)
   (_, playback) = transmit(edit ledger, contact, sent)
-  for block in erase_delivered(edit recorder, ledger, sent) { ledger.enter_erasure(block) }
+  erased = erase_delivered(edit recorder, ledger, sent)
+  for at, block in erased {
+    invariant every other: Block {
+      if ledger.state(other) == State.acknowledged {
+        (old ledger).state(other) == State.acknowledged or erased[at..].has(other)
+      }
+    }
+
+    ledger.enter_erasure(block)
+  }
+
   playback
 }
 
