@@ -1,7 +1,6 @@
 // These tests run the real main on a simulated machine, with the real C model.
-import random
 import server/scenarios { CommandResult, run_command }
-import ./model { AreaNumber, Few, Step }
+import ./model { Step }
 
 const storm: Str = embed "../missions/solar-storm.txt"
 const storm_report: Str = embed "../test/solar-storm.out"
@@ -54,34 +53,38 @@ test "a version that breaks a rule is named, with the rule" {
   }
 }
 
-fn expect_model_report(area_sizes: [Few; 2], steps: [Step]) {
+fn expect_model_report(steps: [Step]) {
   with_tool(() => {
-    ran = run_command("", input: model.mission_text(area_sizes, steps))
+    ran = run_command("", input: model.mission_text(steps))
     expect ran.exit_code == 0 and ran.stderr == ""
     expect ran.stdout.lines().map(line => line.words().list().join(" ")).join("\n")
-      == model.expected_report(area_sizes, steps)
+      == model.expected_report(steps)
   })
 }
 
-test "the report matches a plain model" (area_sizes: [Few; 2], steps: List<Step>) with scenarios {
-  expect_model_report(area_sizes, steps)
+test "the report matches a plain model" (steps: List<Step>) with scenarios {
+  expect_model_report(model.valid(steps, 8))
 }
 
-// Generated lists are short, so these missions are the ones that wrap each area many times.
+test "the report matches a plain model with larger sizes" (steps: List<Step>) with scenarios {
+  expect_model_report(model.valid(steps, 300))
+}
+
 test "the report matches a plain model on long missions" with scenarios {
-  var rng = random.new(each(0..20))
-  steps = List.filled_by(150, _ => {
-    few = Few(1 + rng.below(8))
-    match rng.below(10) {
-      0 => Step.missed(few)
-      1..=4 => {
-        var acknowledged = [false; 8]
-        for edit flag in acknowledged { flag = rng.below(5) > 0 }
-        Step.contact(acknowledged, few)
-      }
-      else => Step.observe(AreaNumber(rng.below(2)), Few(1 + rng.below(4)), rng.below(4) == 0)
-    }
-  })
+  expect_model_report(model.busy_mission(each(0..30), 150, 8))
+}
 
-  expect_model_report([Few(1 + rng.below(8)), 8], steps)
+test "the report matches a plain model on missions of hundreds of blocks" with scenarios {
+  expect_model_report(model.busy_mission(each(0..8), 40, 300))
+}
+
+test "the report matches a plain model at the largest capacity" with scenarios {
+  most = u32.max_value()
+  expect_model_report([
+    :area(9),
+    :observe(0, 9, false),
+    :missed(most),
+    :contact(most, [(7, most), (2, 2)]),
+    :contact(most, [(most, most), (1, 1)]),
+  ])
 }

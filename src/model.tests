@@ -1,32 +1,98 @@
 // A slow and plain model of both versions, written from README.md. An area is just a list, and
 // nothing here calls the program or the C code.
+import random
 
-pub type AreaNumber = Int where 0 <= it <= 1
-pub type Few = Int where 1 <= it <= 8
+pub type Amount = Int where 1 <= it <= 300
 
+// One line of a mission. `lost` has each range's first and last slot.
 pub type Step =
-  | observe(area: AreaNumber, size: Few, is_protected: Bool)
-  | contact(acknowledged: [Bool; 8], capacity: Few)
-  | missed(capacity: Few)
+  | area(size: Amount)
+  | observe(area: u8, size: Amount, is_protected: Bool)
+  | contact(capacity: u32, lost: List<(u32, u32)>)
+  | missed(capacity: u32)
+
+// Turns any steps into a mission that's allowed, by making them name only areas and slots that
+// exist. No size or capacity in it is above `limit`.
+pub fn valid(steps: [Step], limit: Amount) -> List<Step> {
+  var mission = List<Step>(), areas = 0
+  for step in steps {
+    match step {
+      :area(size) => {
+        mission.push(:area(Amount(1 + (size - 1) % limit)))
+        areas += 1
+      }
+      :observe(area, size, is_protected) => {
+        if areas == 0 {
+          mission.push(:area(Amount(1 + area % limit)))
+          areas = 1
+        }
+
+        mission.push(:observe(u8(area % areas), Amount(1 + (size - 1) % limit), is_protected))
+      }
+      :contact(wanted, ranges) => {
+        capacity = u32(wanted % (limit + 1))
+        lost = ranges.filter(_ => capacity > 0).map(((a, b)) => {
+          (1 + min(a % capacity, b % capacity), 1 + max(a % capacity, b % capacity))
+        })
+
+        mission.push(:contact(capacity, lost))
+      }
+      :missed(wanted) => mission.push(:missed(u32(wanted % (limit + 1))))
+    }
+  }
+
+  mission
+}
+
+// Generated lists are short, so these missions are the ones that wrap each area many times. They
+// start with two areas, and others are declared along the way.
+pub fn busy_mission(seed: Int, length: Size, limit: Amount) -> List<Step> {
+  var rng = random.new(seed)
+  var steps: List<Step> = [:area(Amount(1 + rng.below(limit))), :area(limit)]
+  for _ in 0..length {
+    capacity = rng.below(limit + 1)
+    steps.push(match rng.below(50) {
+      0 => Step.area(Amount(1 + rng.below(limit)))
+      1..=5 => Step.missed(u32(capacity))
+      6..=25 => Step.contact(
+        u32(capacity),
+        List.filled_by(rng.below(4), _ => {
+          first = rng.below(limit)
+          (u32(first), u32(first + rng.below(2) * rng.below(limit / 3 + 1)))
+        }),
+      )
+      else => Step.observe(
+        u8(rng.below(256)),
+        Amount(1 + rng.below(limit.ceil_div(2))),
+        rng.below(4) == 0,
+      )
+    })
+  }
+
+  valid(steps, limit)
+}
 
 // An observation's number, and a block's.
 type Label = (Int, Int)
 
 data Made { size: Int, is_protected: Bool }
 
+// The blocks that one contact carried, and how many of them were acknowledged.
+data Pass { sent: List<Label>, heard: Int }
+
 type Model {
   is_new: Bool,
-  area_sizes: [Few; 2],
-  areas: [List<Label>; 2] = [[], []],
+  area_sizes: List<Int> = [],
+  areas: List<List<Label>> = [],
   made: List<Made> = [],
   delivered: Set<Label> = Set(),
   overwritten: Set<Label> = Set(),
   refused: Set<Label> = Set(),
-  sent: Int = 0,
+  passes: List<Pass> = [],
   repeated: Int = 0,
 }
 
-fn Model.observe(edit self, area: AreaNumber, size: Int, is_protected: Bool) {
+fn Model.observe(edit self, area: Int, size: Int, is_protected: Bool) {
   number = @made.size
   @made.push(Made { size, is_protected })
   for index in 0..size {
@@ -44,23 +110,24 @@ fn Model.observe(edit self, area: AreaNumber, size: Int, is_protected: Bool) {
   }
 }
 
-fn Model.contact(edit self, acknowledged: [Bool]) {
-  var queue = @areas[0] + @areas[1]
+fn Model.contact(edit self, capacity: u32, lost: [(u32, u32)]) {
+  var queue = @aboard()
   if @is_new {
-    queue.sort_by(label => {
-      number = label.0
+    ranks = List.filled_by(@made.size, number => {
       is_damaged = count_of(@overwritten, number) + count_of(@refused, number) > 0
-      (not @made[number].is_protected, is_damaged, @waiting(number), label)
+      (not @made[number].is_protected, is_damaged, @waiting(number))
     })
+
+    queue.sort_by(label => (ranks[label.0], label))
   }
 
-  queue.truncate(acknowledged.size)
+  queue.truncate(capacity)
   var heard = Set<Label>()
-  for slot, label in queue {
-    if acknowledged[slot] { heard.add(label) }
+  for at, label in queue {
+    if not lost.any(((first, last)) => first <= at + 1 <= last) { heard.add(label) }
   }
 
-  @sent += queue.size
+  @passes.push(Pass { sent: queue, heard: heard.size })
   @repeated += queue.count(label => @delivered.has(label))
   @delivered.add_all(heard)
   for edit area in @areas {
@@ -71,8 +138,10 @@ fn Model.contact(edit self, acknowledged: [Bool]) {
 
 fn count_of(labels: Set<Label>, number: Int) -> Int { labels.count(label => label.0 == number) }
 
+fn Model.aboard(self) -> List<Label> { @areas.flat_map(area => area) }
+
 fn Model.waiting(self, number: Int) -> Int {
-  (@areas[0] + @areas[1]).count(label => label.0 == number and not @delivered.has(label))
+  @areas.sum(area => area.count(label => label.0 == number and not @delivered.has(label)))
 }
 
 fn Model.is_home(self, number: Int) -> Bool { count_of(@delivered, number) == @made[number].size }
@@ -101,13 +170,17 @@ fn Model.only_home(self, other: Model, title: Str, other_title: Str) -> Text {
   "Only the {title} version gets home:\nobservation kind blocks in the {other_title} version\n{rows}"
 }
 
-fn played(area_sizes: [Few; 2], steps: [Step], is_new: Bool) -> Model {
-  var model = Model { is_new, area_sizes }
+fn played(steps: [Step], is_new: Bool) -> Model {
+  var model = Model { is_new }
   for step in steps {
     match step {
+      :area(size) => {
+        model.area_sizes.push(size)
+        model.areas.push([])
+      }
       :observe(area, size, is_protected) => model.observe(area, size, is_protected)
-      :contact(acknowledged, capacity) => model.contact(acknowledged[..capacity])
-      :missed(capacity) => model.contact(List.filled(capacity, false))
+      :contact(capacity, lost) => model.contact(capacity, lost)
+      :missed(capacity) => model.contact(capacity, [(1, capacity)])
     }
   }
 
@@ -115,8 +188,8 @@ fn played(area_sizes: [Few; 2], steps: [Step], is_new: Bool) -> Model {
 }
 
 // The whole report, with one space between words.
-pub fn expected_report(area_sizes: [Few; 2], steps: [Step]) -> Text {
-  models = [played(area_sizes, steps, false), played(area_sizes, steps, true)]
+pub fn expected_report(steps: [Step]) -> Text {
+  models = [played(steps, false), played(steps, true)]
   numbers = List.filled_by(models[0].made.size, number => number)
   protected = numbers.filter(number => models[0].made[number].is_protected)
   """
@@ -132,7 +205,7 @@ pub fn expected_report(area_sizes: [Few; 2], steps: [Step]) -> Text {
     still waiting {both(models, model => numbers.sum(number => model.waiting(number)))}
     lost (overwritten) {both(models, model => model.overwritten.size)}
     lost (no room) {both(models, model => model.refused.size)}
-    blocks sent {both(models, model => model.sent)}
+    blocks sent {both(models, model => model.passes.sum(pass => pass.sent.size))}
     already delivered {both(models, model => model.repeated)}
     """
 }
@@ -141,25 +214,31 @@ fn both(models: [Model], figure: fn(Model) -> Int) -> Text {
   "{figure(models[0])} {figure(models[1])}"
 }
 
-pub fn mission_text(area_sizes: [Few; 2], steps: [Step]) -> Text {
-  var text = "area a0 {area_sizes[0]}\narea a1 {area_sizes[1]}\n", number = 0
-  for step in steps {
+pub fn mission_text(steps: [Step]) -> Text {
+  var text = "", areas = 0, number = 0
+  for at, step in steps {
     match step {
+      :area(size) => {
+        text.add("area a{areas} {size}\n")
+        areas += 1
+      }
       :observe(area, size, is_protected) => {
         text.add("observe o{number} a{area} {size} {if is_protected { "protected" } else { "" }}\n")
         number += 1
       }
-      :contact(acknowledged, capacity) => {
-        var slots = ""
-        for at in 0..capacity {
-          if not acknowledged[at] { slots.add(" {at + 1}") }
-        }
-
-        text.add("contact c {capacity} {if slots == "" { "" } else { "lose" }}{slots}\n")
+      :contact(capacity, lost) => {
+        slots =
+          lost.map(((first, last)) => if first == last { " {first}" } else { " {first}-{last}" })
+        text.add(
+          "contact {station(at)} {capacity} {if lost.is_empty() { "" } else { "lose" }}{slots.join("")}\n"
+        )
       }
-      :missed(capacity) => text.add("contact c {capacity} missed\n")
+      :missed(capacity) => text.add("contact {station(at)} {capacity} missed\n")
     }
   }
 
   text
 }
+
+// Some contacts share a name.
+fn station(line: Int) -> Text { "c{line % 5}" }
