@@ -55,7 +55,7 @@ test "a version that breaks a rule is named, with the rule" {
 
 fn expect_model_report(steps: [Step]) {
   with_tool(() => {
-    ran = run_command("", input: model.mission_text(steps))
+    ran = run_command("--observations --contacts", input: model.mission_text(steps))
     expect ran.exit_code == 0 and ran.stderr == ""
     expect ran.stdout.lines().map(line => line.words().list().join(" ")).join("\n")
       == model.expected_report(steps)

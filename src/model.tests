@@ -157,12 +157,15 @@ fn Model.fates(self, number: Int) -> Text {
   parts.filter(part => not part.starts_with("0 ")).join(", ")
 }
 
+fn describe(number: Int, made: Made) -> Text {
+  "o{number} {if made.is_protected { "protected" } else { "routine" }} {made.size}"
+}
+
 fn Model.only_home(self, other: Model, title: Str, other_title: Str) -> Text {
   var rows = ""
   for number, made in @made {
     if @is_home(number) and not other.is_home(number) {
-      kind = if made.is_protected { "protected" } else { "routine" }
-      rows.add("o{number} {kind} {made.size} {other.fates(number)}\n")
+      rows.add("{describe(number, made)} {other.fates(number)}\n")
     }
   }
 
@@ -187,7 +190,7 @@ fn played(steps: [Step], is_new: Bool) -> Model {
   model
 }
 
-// The whole report, with one space between words.
+// The whole report with both of its options, with one space between words.
 pub fn expected_report(steps: [Step]) -> Text {
   models = [played(steps, false), played(steps, true)]
   numbers = List.filled_by(models[0].made.size, number => number)
@@ -207,7 +210,51 @@ pub fn expected_report(steps: [Step]) -> Text {
     lost (no room) {both(models, model => model.refused.size)}
     blocks sent {both(models, model => model.passes.sum(pass => pass.sent.size))}
     already delivered {both(models, model => model.repeated)}
+
+    {every_observation(models)}
+
+    {every_contact(models, steps)}
     """
+}
+
+fn every_observation(models: [Model]) -> Text {
+  var text = "Observation kind blocks old new"
+  for number, made in models[0].made {
+    text.add("\n{describe(number, made)} {models[0].fates(number)} {models[1].fates(number)}")
+  }
+
+  text
+}
+
+fn every_contact(models: [Model], steps: [Step]) -> Text {
+  var text = "Contact capacity version sent acknowledged in order", number = 0
+  for at, step in steps {
+    heading = match step {
+      :area(_) | :observe(_, _, _) => continue
+      :contact(capacity, _) => "{station(at)} {capacity}"
+      :missed(capacity) => "{station(at)} (missed) {capacity}"
+    }
+
+    text.add("\n{heading} old {models[0].passes[number].row()}")
+    text.add("\nnew {models[1].passes[number].row()}")
+    number += 1
+  }
+
+  text
+}
+
+fn Pass.row(self) -> Text {
+  var text = "{@sent.size} {@heard}", run = 0
+  for at, (number, _) in @sent {
+    run += 1
+    is_last = at + 1 == @sent.size
+    if is_last or @sent[at + 1].0 != number {
+      text.add(" {run} o{number}{if is_last { "" } else { "," }}")
+      run = 0
+    }
+  }
+
+  text
 }
 
 fn both(models: [Model], figure: fn(Model) -> Int) -> Text {
