@@ -1,6 +1,7 @@
 import ./helpers { blocks }
 import ./ledger { Tally, Violation }
 import ./mission_file { parse }
+import ./model { Step }
 import ./recorder { Recorders, Recording }
 
 fn burst(observation: u32, size: Size) -> Burst { Burst { observation, size } }
@@ -31,6 +32,39 @@ test "the new version erases past a gap, and so has room to keep the block that 
     Playback { sent: [burst(0, 4)], acknowledged: 3, repeated: 0 },
     Playback { sent: [burst(0, 1), burst(1, 3)], acknowledged: 4, repeated: 0 },
   ]
+}
+
+fn playbacks(steps: [Step], version: Version) -> List<Playback> {
+  run(parse(model.mission_text(steps)), version).playbacks
+}
+
+// Cuts the mission short after each line. If that line is a contact, it's also tried with every
+// acknowledgment arriving and with none.
+fn expect_no_foresight(steps: [Step], version: Version) {
+  whole = playbacks(steps, version)
+  var contacts = 0
+  for at, step in steps {
+    if step is :contact(capacity, _) | :missed(capacity) {
+      for other in [Step.contact(capacity, []), Step.missed(capacity)] {
+        expect playbacks(steps[..at] + [other], version)[contacts].sent == whole[contacts].sent
+      }
+
+      contacts += 1
+    }
+
+    expect playbacks(steps[..at + 1], version) == whole[..contacts]
+  }
+}
+
+// Each line costs several runs, so the long missions are left to the next test.
+type FewSteps = List<Step> where it.size <= 8
+
+test "what a contact sends depends on neither later lines nor its own losses" (steps: FewSteps) {
+  expect_no_foresight(model.valid(steps, 8), each(Version.all))
+}
+
+test "neither version sees what's coming on long missions" {
+  expect_no_foresight(model.busy_mission(each(0..5), 40, 8), each(Version.all))
 }
 
 const one_miss = "area a 4\nobserve first a 2 protected\nobserve second a 1\ncontact north 1 missed"
