@@ -53,6 +53,14 @@ test "a version that breaks a rule is named, with the rule" {
   }
 }
 
+test "a recorder that doesn't fit in memory stops the run" {
+  recorder.Recorders.open.answer_next(recorder.OutOfMemory {})
+  expect outcome_of(mission_file.parse(storm), :replacement) fails Failure {
+    exit_code: 4,
+    message: "the new version was stopped: there isn't enough memory for the areas",
+  }
+}
+
 fn expect_model_report(steps: [Step]) {
   with_tool(() => {
     ran = run_command("--observations --contacts", input: model.mission_text(steps))

@@ -84,6 +84,19 @@ test "a recorder that overwrites a protected block is caught" {
   expect run(parse(one_miss), :legacy) fails Violation.overwrote_protected
 }
 
+test "a recorder that stores more than it was given is caught" {
+  Recorders.record.answer_next(Recording { stored: 3, overwritten: [] })
+  expect run(parse(one_miss), each(Version.all)) fails Violation.stored_too_many
+}
+
+test "a recorder that keeps a block that it was told to erase is caught" {
+  Recorders.erase.answer_next(())
+  expect run(
+    parse("area a 4\nobserve x a 2\ncontact north 1"),
+    :replacement,
+  ) fails Violation.wrong_contents
+}
+
 test "a recorder that drops a block and says nothing is caught" {
   Recorders.contents.answer_next(blocks("0.0 0.1"))
   expect run(parse(one_miss), :legacy) fails Violation.wrong_contents

@@ -29,5 +29,13 @@ expect_text err 'line 1: expected a number'
 expect_exit 2 "$PROGRAM" missing
 expect_text err 'no such file or folder'
 
+expect_exit 2 "$PROGRAM" --unknown
+expect_text err '--unknown'
+
+if [ -w /dev/full ]; then
+  expect_exit 3 sh -c '"$0" "$1" > /dev/full' "$PROGRAM" "$here/../missions/solar-storm.txt"
+  expect_text err 'the report is incomplete'
+fi
+
 expect_exit 0 "$PROGRAM" --help
 expect_text out usage
