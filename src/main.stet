@@ -23,6 +23,8 @@ Options is cli.Cli { mission as "MISSION" }
 type Failure { exit_code: u8, message: Text }
 
 fn outcome_of(mission: Mission, version: Version) -> Outcome {
+  proved require mission.has_its_areas()
+
   replay.run(mission, version) catch e {
     reason = match e {
       recorder.OutOfMemory(_) => "there isn't enough memory for the areas"

@@ -42,6 +42,13 @@ pub fn Mission.contacts(self) -> List<Contact> {
   @events.filter_map(event => if event is :contact(contact) { contact } else { none })
 }
 
+// The C model stops the program if it's given an area that it doesn't have.
+pub spec fn Mission.has_its_areas(self) -> Bool {
+  every event in @events {
+    if event is :observe(observation) { observation.area < @areas.size }
+  }
+}
+
 pub spec fn Contact.acknowledges(self, slot: Int) -> Bool {
   not @is_missed and every slots in @lost { slot < slots.first or slot > slots.last }
 }

@@ -10,8 +10,12 @@ type Reader {
   area_positions: Map<Text, Size> = Map(),
   observation_names: Set<Text> = Set(),
 }
+  claim @mission.has_its_areas()
+  claim every _, position in @area_positions { position < @mission.areas.size }
 
 pub fn parse(contents: [u8]) -> Mission {
+  claim if succeeds { result.has_its_areas() }
+
   var reader = Reader {}, line_number = 0
   for line in (contents.strip_prefix(byte_order_mark) else contents).split('\n') {
     line_number += 1
@@ -44,8 +48,8 @@ fn Reader.read_area(edit self, words: [Str]) {
     fail BadLine { message: "there's already an area named {name}" }
   }
 
-  @area_positions[name] = @mission.areas.size
   @mission.areas.push(Area { name, size: parse_count(size) })
+  @area_positions[name] = @mission.areas.size - 1
 }
 
 fn Reader.read_observation(edit self, words: [Str]) {

@@ -22,6 +22,8 @@ pub fn Playback.slots_used(self) -> Int { @sent.sum(burst => burst.size) }
 pub data Outcome { ledger: Ledger, playbacks: List<Playback> }
 
 pub fn run(mission: Mission, version: Version) -> Outcome {
+  proved require mission.has_its_areas()
+
   // There's an account for each observation, in order, with its size and protection.
   claim if succeeds {
     are_accounts_of(result.ledger.accounts, mission.observations())
@@ -58,6 +60,7 @@ pub fn run(mission: Mission, version: Version) -> Outcome {
     number == Ledger.enter_observation.calls.size
       and mission.events.get(events_entered()) is some(:observe(observation))
       and area == observation.area
+      and area < mission.areas.size
       and size == observation.size
       and is_protected == observation.is_protected
   }
