@@ -140,6 +140,20 @@ fn record(edit recorder: Recorder, edit ledger: Ledger, observation: Observation
     ledger.is_delivered(block) == (old ledger).is_delivered(block)
   }
 
+  // The ledger books just what the recorder says that it stored and overwrote.
+  claim before Ledger.enter_observation(_, _, stored) {
+    last Recorder.record returned recording and stored == recording.stored
+  }
+
+  claim before Ledger.enter_overwrite(_, block) {
+    last Recorder.record returned recording and recording.overwritten.has(block)
+  }
+
+  claim if succeeds {
+    last Recorder.record returned recording
+      and every block in recording.overwritten { not ledger.is_aboard(block) }
+  }
+
   number = u32(ledger.accounts.size)
   recording = recorder.record(observation.area, number, observation.size, observation.is_protected)
   ledger.enter_observation(observation, recording.stored)
