@@ -86,6 +86,17 @@ test "the report matches a plain model on missions of hundreds of blocks" with s
   expect_model_report(model.busy_mission(each(0..8), 40, 300))
 }
 
+// The drawn missions seldom send this many blocks from one area in a contact.
+test "the report matches a plain model when a contact empties a large area" with scenarios {
+  expect_model_report([
+    :area(300),
+    :observe(0, 290, true),
+    :contact(300, [(280, 281)]),
+    :observe(0, 289, false),
+    :contact(300, []),
+  ])
+}
+
 test "the report matches a plain model at the largest capacity" with scenarios {
   most = u32.max_value()
   expect_model_report([
