@@ -71,26 +71,55 @@ The new version doesn't always win. Above, it keeps putting off the large `coast
 observations, until part of it is overwritten.
 
 ## What's proved, checked and tested
+The proofs stop at the C model, at the mission's text and at the report's text. They hold whatever the
+C model answers, but they're about runs that finish, so they don't show that one does.
+
 **Proved** of the ledger, from which the report counts deliveries and losses:
 - A block becomes delivered exactly when it's sent in a slot whose acknowledgment arrives. One that's
   delivered or lost stays so.
-- For each observation and in total, the blocks recorded equal those delivered, waiting and lost.
-- The observations picked as home in only one version are exactly those.
+- An entry changes only the blocks that it names, and one that's refused changes nothing.
+- A stored block is lost only by an overwrite while it's waiting, and never if it's protected.
+- It refuses just these entries: storing more than was observed, using a block that isn't on board,
+  overwriting a protected block or erasing any block before delivery, and sending over the capacity.
+- For each observation and in total, every recorded block is counted once, under its own heading.
+- The audit passes exactly when the C model lists the blocks that the ledger has on board, once each.
+- The observations picked as home in only one version are exactly those, and each is picked once.
 
-**Proved** of the new version's decisions, given the C model's list of what's on board:
+**Proved** of a run, from the mission as it was read to the outcomes that the report is given:
+- Both versions run the same mission, and their outcomes aren't swapped. If either is stopped, no
+  report is printed.
+- The ledger is given each observation and each contact once, in the mission's order. It ends with one
+  account for each observation, with that observation's size and protection.
+- The C model is given the mission's areas, and each observation in its turn, for an area that exists.
+  The ledger is given what the model says that it stored and overwrote, and what each version sends.
+- A block ends up delivered just if one of the mission's contacts carried it in an acknowledged slot.
+- Each contact keeps to its own capacity, and its count of acknowledgments follows its own losses.
+- The C model is audited before either version chooses what to send, and again at the end.
+
+**Proved** of the new version's decisions:
+- It chooses from the ledger so far, the audited list of what's on board and the contact's capacity.
 - It sends only waiting blocks, none twice in a contact, and never more than the capacity.
 - It leaves no slot empty while a block waits, and sends no routine block while leaving a protected one.
-- It erases only delivered blocks.
+- It erases only delivered blocks, and each in the contact that delivers it.
 
-**Checked on every run,** since nothing is proved about C: no protected block is overwritten and no
-block is erased before delivery, no contact exceeds its capacity, and at the end the recorder holds
-just the blocks that the ledger says. If either version breaks one of these, there's no report.
+**Checked on every run,** by those refusals and audits, since nothing is proved about C: no protected
+block is overwritten and no block is erased before delivery, no contact exceeds its capacity, and at
+the start of each contact and at the end the recorder holds just the blocks that the ledger says. If
+either version breaks one of these, there's no report. The audit takes the C model's list at its word.
 
-**Only tested:** the C model, reading a mission, feeding the same one to both versions and their
-ledgers, the rest of the new version's sending order, and the report's text. The whole summary is
-compared with a plain model's on generated missions.
+**Only tested:**
+- The C model: that an area holds no more than its size, which blocks it overwrites or turns away,
+  the old version's choices, and that it passes the checks above.
+- Reading a mission, and the report's text and figures, apart from the counts and picks above.
+- The rest of the new version's sending order.
+- That neither version sees what's coming. Missions are cut short after each line, and each contact's
+  losses are changed, and what was sent up to there has to stay the same.
+
+The whole report, with both options, is compared with a plain model's on generated missions. Those have
+any number of areas, declared anywhere, sizes and capacities up to 300, and overlapping ranges of lost
+slots. That comparison ignores spacing, so the columns are checked only on the sample mission.
 
 ## Size
-The new version ranks all that's on board at each contact. A mission of 5 million blocks and 5,000
-contacts, with 40,000 blocks on board, takes about 25 seconds and 50 MB. Memory grows with the blocks
-recorded: a single observation of 100 million blocks takes a few gigabytes.
+At each contact, all that's on board is audited, and the new version ranks it. A mission of 5 million
+blocks and 5,000 contacts, with 40,000 blocks on board, takes about 10 seconds and 50 MB. Memory grows
+with the blocks recorded: a single observation of 100 million blocks takes a few gigabytes.
