@@ -28,6 +28,12 @@ test "a file from Windows reads the same" {
   expect parse(concat([byte_order_mark, sample.replace("\n", "\r\n")])) == parse(sample)
 }
 
+const stray_break = "a line has to end with LF or CR LF"
+
+test "a file whose lines end with CR alone isn't taken for one long comment" {
+  expect parse(sample.replace("\n", "\r")) fails Mistake { line_number: 1, message: stray_break }
+}
+
 test "an empty file is an empty mission" { expect parse("") == Mission {} }
 
 fn expect_mistake(line: [u8], message: Str) {
