@@ -1,3 +1,5 @@
+import ./model { Step }
+
 const sample = """
   # A comment, and a blank line.
 
@@ -32,6 +34,23 @@ const stray_break = "a line has to end with LF or CR LF"
 
 test "a file whose lines end with CR alone isn't taken for one long comment" {
   expect parse(sample.replace("\n", "\r")) fails Mistake { line_number: 1, message: stray_break }
+}
+
+// Besides LF, Unicode says that each of these ends a line, so an editor may show it that way.
+const other_breaks: List<Text> = ["\r", "\u{b}", "\u{c}", "\u{85}", "\u{2028}", "\u{2029}"]
+
+test "every line is read or reported, however it ends" (steps: List<Step>, pick: u8) {
+  lines = model.mission_text(model.valid(steps + [Step.area(1), Step.missed(1)], 8)).lines()
+  at = pick % (lines.size - 1)
+  head = lines[..at + 1].join("\n") + each("", " # a comment")
+  tail = lines[at + 1..].join("\n")
+  for ending in ["\n", "\r\n", "\r\r\n", "\n\u{c}"] {
+    expect parse(head + ending + tail) == parse(lines.join("\n"))
+  }
+
+  for ending in other_breaks {
+    expect parse(head + ending + tail) fails Mistake { line_number: at + 1, message: stray_break }
+  }
 }
 
 test "an empty file is an empty mission" { expect parse("") == Mission {} }
