@@ -32,3 +32,4 @@ SPEC.md is a brief, so these were decided here. The owner may want them otherwis
   share one.
 - Sizes run from 1, and capacities from 0, to 4,294,967,295, since the C model counts in 32 bits.
 - A lost slot has to be within its contact's capacity. Lost slots may overlap and come in any order.
+- Lines end with LF or CR LF. Any other line break inside a line is a mistake, even in a comment.

@@ -29,6 +29,12 @@ const byte_order_mark: [u8] = [0xef, 0xbb, 0xbf]
 
 fn Reader.read_line(edit self, line: [u8]) {
   text = line.utf8() else fail BadLine { message: "the line isn't UTF-8" }
+
+  // An editor may show a new line there, which a comment would swallow.
+  if text.trim().chars.any(char => is_line_break(char)) {
+    fail BadLine { message: "a line has to end with LF or CR LF" }
+  }
+
   words = text.words().list()
   comment_at = words.find_where(word => word.starts_with("#")) else words.size
   if comment_at == 0 { return }
@@ -40,6 +46,10 @@ fn Reader.read_line(edit self, line: [u8]) {
     "contact" => @mission.events.push(:contact(parse_contact(operands)))
     else => fail BadLine { message: "expected area, observe or contact, but found {words[0]}" }
   }
+}
+
+fn is_line_break(char: Char) -> Bool {
+  char is '\r' | '\u{b}' | '\u{c}' | '\u{85}' | '\u{2028}' | '\u{2029}'
 }
 
 fn Reader.read_area(edit self, words: [Str]) {
