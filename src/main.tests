@@ -45,6 +45,25 @@ test "a mission that's wrong or missing gets a message and no report" with scena
   })
 }
 
+// The first observation gets home in both versions, and the second only in the new one.
+test "the report doesn't give one observation another's name" with scenarios {
+  mission = """
+    area a 3
+    observe flare a 1
+    contact north 1
+    observe dust a 2
+    observe flare\u{200e} a 1
+    contact south 1
+    """
+
+  with_tool(() => {
+    expect run_command("", input: mission) == CommandResult {
+      exit_code: 1,
+      stderr: "onboard: line 5: a name can't have a control character or a direction mark\n",
+    }
+  })
+}
+
 test "a version that breaks a rule is named, with the rule" {
   recorder.Recorders.contents.answer_next([])
   expect outcome_of(mission_file.parse(storm), :legacy) fails Failure {
