@@ -3,20 +3,23 @@
 // The C model keeps its sizes and counts in 32 bits.
 pub type Count = u32 where it >= 1
 
+// The report can show a name exactly as it was written.
+pub type Name = Text where not it.chars.any(char => char.is_unsafe_to_print())
+
 pub data Mission { areas: List<Area> = [], events: List<Event> = [] }
 
-pub data Area { name: Text, size: Count }
+pub data Area { name: Name, size: Count }
 
 pub type Event = observe(Observation) | contact(Contact)
 
 // `area` is a position in the mission's areas.
-pub data Observation { name: Text, area: Size, size: Count, is_protected: Bool }
+pub data Observation { name: Name, area: Size, size: Count, is_protected: Bool }
 
 // Observations are numbered in the order that they're made, and their blocks too. Both start at 0.
 pub data Block { observation: u32, index: u32 }
 
 // A contact has `capacity` slots, numbered from 1, and each can carry one block.
-pub data Contact { name: Text, capacity: u32, is_missed: Bool = false, lost: List<Slots> = [] }
+pub data Contact { name: Name, capacity: u32, is_missed: Bool = false, lost: List<Slots> = [] }
 
 pub data Slots { first: Count, last: Count } where first <= last
 
