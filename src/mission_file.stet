@@ -1,5 +1,5 @@
 // Reads a mission from its text. README.md describes the format.
-import ./mission { Area, Contact, Count, Mission, Observation, Slots }
+import ./mission { Area, Contact, Count, Mission, Name, Observation, Slots }
 
 pub data Mistake { line_number: Int, message: Text }
 
@@ -58,7 +58,7 @@ fn Reader.read_area(edit self, words: [Str]) {
     fail BadLine { message: "there's already an area named {name}" }
   }
 
-  @mission.areas.push(Area { name, size: parse_count(size) })
+  @mission.areas.push(Area { name: parse_name(name), size: parse_count(size) })
   @area_positions[name] = @mission.areas.size - 1
 }
 
@@ -67,7 +67,7 @@ fn Reader.read_observation(edit self, words: [Str]) {
     fail BadLine { message: "expected: observe NAME AREA BLOCKS [protected]" }
   }
 
-  name = words[0]
+  name = parse_name(words[0])
   if @observation_names.has(name) {
     fail BadLine { message: "there's already an observation named {name}" }
   }
@@ -88,22 +88,27 @@ fn Reader.read_observation(edit self, words: [Str]) {
 
 fn parse_contact(words: [Str]) -> Contact {
   match words {
-    [name, capacity] => Contact { name, capacity: parse_number(capacity, 0) }
+    [name, capacity] => Contact { name: parse_name(name), capacity: parse_number(capacity, 0) }
     [name, capacity, "missed"] => Contact {
-      name,
+      name: parse_name(name),
       capacity: parse_number(capacity, 0),
       is_missed: true,
     }
     [name, capacity, "lose", _, ..] => {
       slot_count = parse_number(capacity, 0)
       Contact {
-        name,
+        name: parse_name(name),
         capacity: slot_count,
         lost: words[3..].map(word => parse_slots(word, slot_count)),
       }
     }
     else => fail BadLine { message: "expected: contact NAME CAPACITY [missed | lose SLOTS...]" }
   }
+}
+
+fn parse_name(word: Str) -> Name {
+  Name.of(word)
+    else fail BadLine { message: "a name can't have a control character or a direction mark" }
 }
 
 // Reads one slot, such as 4, or a range, such as 4-7.

@@ -80,6 +80,20 @@ test "a name that's repeated or unknown is refused" {
   expect_mistake("observe x b 1\narea b 1", "no area named b comes before this line")
 }
 
+test "a name that the report couldn't show is refused" {
+  name = each("x\u{0}", "\u{1b}[2Jx", "x\u{200f}", "\u{202e}x")
+  expect_mistake(
+    each(
+      "area {name} 1",
+      "observe {name} a 1",
+      "contact {name} 1",
+      "contact {name} 1 missed",
+      "contact {name} 1 lose 1",
+    ),
+    "a name can't have a control character or a direction mark",
+  )
+}
+
 test "a size out of range is refused" {
   size = each("0", "-1", "1.5", "4294967296", "99999999999999999999")
   expect_mistake(
