@@ -64,3 +64,9 @@ test "erasing from the middle of an area that has wrapped makes room" {
   expect recorder.record(0, 3, 1, false) == Recording { stored: 1, overwritten: [] }
   expect recorder.contents() == blocks("1.2 2.1 3.0 0.0 0.2")
 }
+
+test "a large observation in a small area gets a short answer" {
+  var recorder = Recorder.open([4])
+  recording = recorder.record(0, 0, 1_000_000, false)
+  expect recording.stored == 1_000_000 and recording.overwritten.size == 1
+}
