@@ -70,3 +70,19 @@ test "a large observation in a small area gets a short answer" {
   recording = recorder.record(0, 0, 1_000_000, false)
   expect recording.stored == 1_000_000 and recording.overwritten.size == 1
 }
+
+type Call = record(size: u16, is_protected: Bool) | erase(place: u8)
+
+test "a recording's answer is bounded by what was on board" (area_size: u8, calls: List<Call>) {
+  var recorder = Recorder.open([Count(u32(area_size) + 1)])
+  for number, call in calls {
+    aboard = recorder.contents()
+    match call {
+      :record(size, is_protected) => {
+        recording = recorder.record(0, u32(number), Count(u32(size) + 1), is_protected)
+        expect recording.overwritten.size <= aboard.size + 1
+      }
+      :erase(place) => if not aboard.is_empty() { recorder.erase([aboard[place % aboard.size]]) }
+    }
+  }
+}
