@@ -1,4 +1,5 @@
 import ./mission { Block }
+import ./recorder { Span }
 
 // Reads a list such as "0.0 0.1 2.0", where each word is an observation's number and a block's.
 pub fn blocks(labels: Str) -> List<Block> {
@@ -7,3 +8,5 @@ pub fn blocks(labels: Str) -> List<Block> {
     Block { observation: numbers[0], index: numbers[1] }
   })
 }
+
+pub fn span(observation: u32, first: u32, last: u32) -> Span { Span { observation, first, last } }

@@ -17,6 +17,16 @@ static StetOutcome recorder_Recorder_open(U32List area_sizes, StetOutcome ok(Rec
 
 static void recorder_free_Recorder(Recorder *self) { ssr_close(model(self)); }
 
+static void add_to_spans(SpanList *spans, struct ssr_block block) {
+  Span *span = spans->size > 0 ? &spans->data[spans->size - 1] : NULL;
+  if (span && span->observation == block.observation && span->last + 1 == block.index) {
+    span->last = block.index;
+  } else {
+    stet_push(spans, (Span){.observation = block.observation, .first = block.index,
+                            .last = block.index});
+  }
+}
+
 static Recording recorder_Recorder_record(Recorder *self, int64_t area, uint32_t observation,
                                           uint32_t size, bool is_protected) {
   Recording recording = {0};
@@ -24,7 +34,7 @@ static Recording recorder_Recorder_record(Recorder *self, int64_t area, uint32_t
     struct ssr_block block = {observation, recording.stored}, overwritten;
     enum ssr_outcome outcome = ssr_record(model(self), area, block, is_protected, &overwritten);
     if (outcome == SSR_REFUSED) break;  // Only a contact makes room, so the rest can't fit.
-    if (outcome == SSR_OVERWROTE) collect(&recording.overwritten, overwritten);
+    if (outcome == SSR_OVERWROTE) add_to_spans(&recording.overwritten, overwritten);
   }
 
   return recording;

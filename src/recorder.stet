@@ -6,8 +6,20 @@ pub foreign type Recorder
 
 pub data OutOfMemory {}
 
-// The observation's first `stored` blocks went in, and the rest were refused.
-pub data Recording { stored: u32, overwritten: List<Block> }
+// Neighboring blocks of one observation, by their indexes.
+pub data Span { observation: u32, first: u32, last: u32 } where first <= last
+
+pub spec fn Span.has(self, block: Block) -> Bool {
+  block.observation == @observation and @first <= block.index <= @last
+}
+
+// The observation's first `stored` blocks went in, and the rest were refused. What they overwrote
+// comes in spans, since an observation that's larger than its area overwrites most of itself.
+pub data Recording { stored: u32, overwritten: List<Span> }
+
+pub spec fn Recording.overwrote(self, block: Block) -> Bool {
+  any span in @overwritten { span.has(block) }
+}
 
 pub port Recorders {
   Recorder.open(area_sizes: [Count]) -> Recorder fails OutOfMemory

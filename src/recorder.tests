@@ -1,5 +1,5 @@
 // These tests call the real C code.
-import ./helpers { blocks }
+import ./helpers { blocks, span }
 
 test "each area keeps its own blocks, oldest first" {
   var recorder = Recorder.open([2, 3])
@@ -12,7 +12,7 @@ test "a full area wraps around onto its oldest blocks" {
   var recorder = Recorder.open([3])
   _ = recorder.record(0, 0, 2, false)
   expect recorder.record(0, 1, 5, false)
-    == Recording { stored: 5, overwritten: blocks("0.0 0.1 1.0 1.1") }
+    == Recording { stored: 5, overwritten: [span(0, 0, 1), span(1, 0, 1)] }
   expect recorder.contents() == blocks("1.2 1.3 1.4")
 }
 
@@ -21,7 +21,7 @@ test "recording stops at a protected block" {
   _ = recorder.record(0, 0, 1, false)
   _ = recorder.record(0, 1, 1, true)
   expect recorder.record(0, 2, 4, each(false, true))
-    == Recording { stored: 2, overwritten: blocks("0.0") }
+    == Recording { stored: 2, overwritten: [span(0, 0, 0)] }
   expect recorder.contents() == blocks("1.0 2.0 2.1")
 }
 
@@ -53,7 +53,7 @@ test "the read position follows the write position around the area" {
   var recorder = loaded_recorder()
   _ = recorder.play_back(2)
   _ = recorder.acknowledge([true, true])
-  expect recorder.record(0, 2, 3, false) == Recording { stored: 3, overwritten: blocks("1.2") }
+  expect recorder.record(0, 2, 3, false) == Recording { stored: 3, overwritten: [span(1, 2, 2)] }
   expect recorder.play_back(3) == blocks("2.0 2.1 2.2")
 }
 
@@ -63,6 +63,14 @@ test "erasing from the middle of an area that has wrapped makes room" {
   recorder.erase(blocks("2.0 0.1"))
   expect recorder.record(0, 3, 1, false) == Recording { stored: 1, overwritten: [] }
   expect recorder.contents() == blocks("1.2 2.1 3.0 0.0 0.2")
+}
+
+test "what's overwritten leaves out a block that was erased" {
+  var recorder = Recorder.open([4])
+  _ = recorder.record(0, 0, 4, false)
+  recorder.erase(blocks("0.2"))
+  expect recorder.record(0, 1, 4, false)
+    == Recording { stored: 4, overwritten: [span(0, 0, 1), span(0, 3, 3)] }
 }
 
 test "a large observation in a small area gets a short answer" {

@@ -2,7 +2,7 @@
 import ./ledger { Account, Ledger, State, is_acknowledged }
 import ./mission { Block, Contact, Event, Mission, Observation }
 import ./planner
-import ./recorder { Recorder }
+import ./recorder { Recorder, Span }
 
 // Both versions record through the C model. They differ only in what they do during a contact.
 pub table Version | title: Str {
@@ -144,18 +144,50 @@ fn record(edit recorder: Recorder, edit ledger: Ledger, observation: Observation
   }
 
   claim before Ledger.enter_overwrite(_, block) {
-    last Recorder.record returned recording and recording.overwritten.has(block)
+    last Recorder.record returned recording and recording.overwrote(block)
   }
 
   claim if succeeds {
-    last Recorder.record returned recording
-      and every block in recording.overwritten { not ledger.is_aboard(block) }
+    last Recorder.record returned recording and every block: Block {
+      if recording.overwrote(block) { not ledger.is_aboard(block) }
+    }
   }
 
   number = u32(ledger.accounts.size)
   recording = recorder.record(observation.area, number, observation.size, observation.is_protected)
   ledger.enter_observation(observation, recording.stored)
-  for block in recording.overwritten { ledger.enter_overwrite(block) }
+  for at, span in recording.overwritten {
+    invariant every block: Block {
+      if any done in recording.overwritten[..at] { done.has(block) } { has_left(ledger, block) }
+    }
+
+    enter_overwrites(edit ledger, span)
+  }
+}
+
+fn enter_overwrites(edit ledger: Ledger, span: Span) {
+  claim every block: Block {
+    ledger.is_delivered(block) == (old ledger).is_delivered(block)
+  }
+
+  claim if succeeds {
+    every block: Block {
+      has_left(ledger, block) == (span.has(block) or has_left(old ledger, block))
+    }
+  }
+
+  for index in Int(span.first)..Int(span.last) + 1 {
+    invariant every block: Block {
+      has_left(ledger, block)
+        == (span.has(block) and block.index < index or has_left(old ledger, block))
+    }
+
+    ledger.enter_overwrite(Block { observation: span.observation, index: u32(index) })
+  }
+}
+
+spec fn has_left(ledger: Ledger, block: Block) -> Bool {
+  ledger.state(block) is some(:erased | :overwritten)
 }
 
 fn old_contact(edit recorder: Recorder, edit ledger: Ledger, contact: Contact) -> Playback {

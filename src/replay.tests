@@ -1,4 +1,4 @@
-import ./helpers { blocks }
+import ./helpers { blocks, span }
 import ./ledger { Tally, Violation }
 import ./mission_file { parse }
 import ./model { Step }
@@ -80,7 +80,7 @@ test "a recorder that erases an unacknowledged block is caught" {
 }
 
 test "a recorder that overwrites a protected block is caught" {
-  Recorders.record.answer_next(Recording { stored: 2, overwritten: blocks("0.0") })
+  Recorders.record.answer_next(Recording { stored: 2, overwritten: [span(0, 0, 0)] })
   expect run(parse(one_miss), :legacy) fails Violation.overwrote_protected
 }
 

@@ -1,0 +1,14 @@
+#!/bin/sh
+# Runs the largest observation that's allowed through the built program, $PROGRAM or tmp/main.
+# It takes over a minute and nearly 9 GB of memory, so the gate leaves it out.
+set -eu
+
+report=$("${PROGRAM:-tmp/main}" --observations <<END
+area science 4
+observe survey science 4294967295
+contact north 3
+END
+)
+
+fates='3 delivered, 1 waiting, 4294967291 lost (overwritten)'
+echo "$report" | tr -s ' ' | grep -xF "survey routine 4294967295 $fates $fates"
