@@ -1,0 +1,19 @@
+#!/bin/sh
+# Runs missions that take the built program, $PROGRAM, a second or two, and that would take minutes
+# if it did the same work over and over.
+set -eu
+
+# Runs the mission on standard input. Both versions have to deliver $2 blocks.
+expect_quick() {
+  timeout 30 "$PROGRAM" > report || { echo "$1: too slow, or failed"; exit 1; }
+  grep -Eq "^  delivered +$2 +$2\$" report || { echo "$1: wrong report"; cat report; exit 1; }
+}
+
+repeat() { yes "$2" | head -n "$1"; }
+
+{
+  echo 'area a 4000000'
+  echo 'observe survey a 4000000'
+  echo 'contact north 3999999'
+  repeat 60000 'contact north 1 missed'
+} | expect_quick 'the last block of a large observation' 3999999
