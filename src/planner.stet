@@ -1,5 +1,6 @@
 // The new version's decisions. They're given only what's on board and what has already happened, so
 // they can't see a missed pass or a lost acknowledgment coming.
+import cost
 import ./ledger { Ledger }
 import ./mission { Block }
 
@@ -35,6 +36,9 @@ pub fn blocks_to_send(ledger: Ledger, contents: [Block], capacity: u32) -> List<
 }
 
 fn candidates(ledger: Ledger, waiting: [Block]) -> List<Candidate> {
+  // The work goes by what's waiting, however large its observations are.
+  claim cost.steps() <= 10 * waiting.size
+
   claim result.size == waiting.size
   claim every at, candidate in result {
     candidate.block == waiting[at] and candidate.is_routine != ledger.is_protected(waiting[at])
