@@ -29,12 +29,17 @@ pub table Violation   | message: Str {
   wrong_contents      | "it doesn't hold the blocks that it should"
 }
 
-pub data Account { is_protected: Bool, blocks: List<State> }
+// An observation `is_damaged` once it has lost a block, since it can then never get home.
+pub data Account { is_protected: Bool, is_damaged: Bool, blocks: List<State> }
 
 // There's an account for each observation, in order.
 pub type Ledger { pub readonly accounts: List<Account> = [], blocks_aboard: Int = 0 }
   // This count spares each audit from reading the whole mission's blocks.
   claim @blocks_aboard == count_aboard(@accounts)
+  // That flag spares the planner from reading a whole observation's blocks.
+  claim every account in @accounts {
+    account.is_damaged == any state in account.blocks { state.is_lost }
+  }
   // No protected block is overwritten before delivery.
   claim every account in @accounts {
     if account.is_protected {
@@ -140,7 +145,9 @@ pub fn Ledger.enter_observation(edit self, observation: Observation, stored: u32
   if stored > observation.size { fail Violation.stored_too_many }
   blocks =
     List.filled_by(observation.size, at => if at < stored { State.waiting } else { State.refused })
-  @accounts.push(Account { is_protected: observation.is_protected, blocks })
+  prove blocks.count(state => state.is_aboard) == stored
+  is_damaged = stored < observation.size
+  @accounts.push(Account { is_protected: observation.is_protected, is_damaged, blocks })
   @blocks_aboard += stored
 }
 
@@ -161,6 +168,7 @@ pub fn Ledger.enter_overwrite(edit self, block: Block) {
   edit account = @accounts[block.observation]
   if account.is_protected and not is_delivered { fail Violation.overwrote_protected }
   account.blocks[block.index] = if is_delivered { :erased } else { :overwritten }
+  if not is_delivered { account.is_damaged = true }
   @blocks_aboard -= 1
 }
 

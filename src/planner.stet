@@ -4,7 +4,6 @@ import cost
 import ./ledger { Ledger }
 import ./mission { Block }
 
-// An observation `is_damaged` once it has lost a block, since it can then never get home.
 data Candidate { block: Block, is_routine: Bool, is_damaged: Bool, blocks_left: Size }
 
 // Chooses a block for each slot of a contact, from the recorder's `contents`. Protected blocks go
@@ -30,7 +29,9 @@ pub fn blocks_to_send(ledger: Ledger, contents: [Block], capacity: u32) -> List<
     }
   }
 
-  var queue = candidates(ledger, contents.filter(block => is_waiting(ledger, block)))
+  waiting = contents.filter(block => is_waiting(ledger, block))
+  var queue = candidates(ledger, waiting)
+  prove queue.map(candidate => candidate.block) == waiting
   queue.sort_by(it => (it.is_routine, it.is_damaged, it.blocks_left, it.block.observation))
   queue.first_items(capacity).map(candidate => candidate.block)
 }
@@ -47,15 +48,10 @@ fn candidates(ledger: Ledger, waiting: [Block]) -> List<Candidate> {
   var blocks_left = Map<u32, Int>()
   for block in waiting { blocks_left.increment(block.observation) }
 
-  var damaged = Set<u32>()
-  for observation, _ in blocks_left {
-    if ledger.accounts[observation].blocks.any(state => state.is_lost) { damaged.add(observation) }
-  }
-
   waiting.map(block => Candidate {
     block,
     is_routine: not ledger.is_protected(block),
-    is_damaged: damaged.has(block.observation),
+    is_damaged: ledger.accounts[block.observation].is_damaged,
     blocks_left: blocks_left.get(block.observation) else panic("every block was counted"),
   })
 }
