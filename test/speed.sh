@@ -17,3 +17,10 @@ repeat() { yes "$2" | head -n "$1"; }
   echo 'contact north 3999999'
   repeat 60000 'contact north 1 missed'
 } | expect_quick 'the last block of a large observation' 3999999
+
+{
+  echo 'area a 2000000'
+  echo 'observe survey a 2000000'
+  printf 'contact north 2000000 lose'
+  repeat 400000 ' 2-1999999' | tr -d '\n'
+} | expect_quick 'many lost ranges that overlap' 2
