@@ -1,4 +1,5 @@
 // The schedule that both versions follow.
+import cost
 
 // The C model keeps its sizes and counts in 32 bits.
 pub type Count = u32 where it >= 1
@@ -60,6 +61,9 @@ pub spec fn Contact.acknowledges(self, slot: Int) -> Bool {
 pub fn Contact.acknowledgments(self, count: Size) -> List<Bool> {
   claim result.size == count
   claim every at in 0..count { result[at] == @acknowledges(at + 1) }
+
+  // Ranges that overlap don't multiply the work.
+  claim cost.steps() <= 10 * (count + @lost.size + 1)
 
   var arrived = List.filled(count, not @is_missed)
   for slots in @lost {
