@@ -65,9 +65,33 @@ pub fn Contact.acknowledgments(self, count: Size) -> List<Bool> {
   // Ranges that overlap don't multiply the work.
   claim cost.steps() <= 10 * (count + @lost.size + 1)
 
-  var arrived = List.filled(count, not @is_missed)
-  for slots in @lost {
-    for at in Int(slots.first) - 1..min(Int(slots.last), count) { arrived[at] = false }
+  // For each slot, the end of the longest lost range that starts there.
+  var ends = List.filled(count, u32(0))
+  for done, slots in @lost {
+    invariant ends.size == count
+    invariant every other in @lost[..done] {
+      if other.first <= count { ends[other.first - 1] >= other.last }
+    }
+
+    invariant every at, end in ends {
+      end == 0 or any other in @lost { other.first == at + 1 and other.last == end }
+    }
+
+    if slots.first <= count {
+      ends[slots.first - 1] = max(ends[slots.first - 1], slots.last)
+    }
+  }
+
+  var arrived = List.filled(count, false), lost_until = 0
+  for at, end in ends {
+    invariant arrived.size == count
+    invariant every earlier in 0..at { ends[earlier] <= lost_until }
+    invariant lost_until == 0
+      or any other in @lost { other.first <= at and other.last == lost_until }
+    invariant every earlier in 0..at { arrived[earlier] == @acknowledges(earlier + 1) }
+
+    lost_until = max(lost_until, Int(end))
+    arrived[at] = not @is_missed and at + 1 > lost_until
   }
 
   arrived
