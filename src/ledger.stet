@@ -116,14 +116,20 @@ pub fn Ledger.state(self, block: Block) -> State? {
 }
 
 pub fn Ledger.is_delivered(self, block: Block) -> Bool {
+  claim result == (@state(block) is some(:acknowledged | :erased))
+
   @state(block) is some(state) and state.is_delivered
 }
 
 pub fn Ledger.is_aboard(self, block: Block) -> Bool {
+  claim result == (@state(block) is some(:waiting | :acknowledged))
+
   @state(block) is some(state) and state.is_aboard
 }
 
 pub fn Ledger.is_protected(self, block: Block) -> Bool {
+  claim result == (block.observation < @accounts.size and @accounts[block.observation].is_protected)
+
   @accounts.get(block.observation) is some(account) and account.is_protected
 }
 

@@ -1,7 +1,7 @@
 // The new version's decisions. They're given only what's on board and what has already happened, so
 // they can't see a missed pass or a lost acknowledgment coming.
 import cost
-import ./ledger { Ledger }
+import ./ledger { Ledger, State }
 import ./mission { Block }
 
 data Candidate { block: Block, is_routine: Bool, is_damaged: Bool, blocks_left: Size }
@@ -65,4 +65,8 @@ pub fn blocks_to_erase(ledger: Ledger, sent: [Block]) -> List<Block> {
   sent.filter(block => ledger.is_delivered(block))
 }
 
-fn is_waiting(ledger: Ledger, block: Block) -> Bool { ledger.state(block) is some(:waiting) }
+fn is_waiting(ledger: Ledger, block: Block) -> Bool {
+  claim result == (ledger.state(block) == State.waiting)
+
+  ledger.state(block) is some(:waiting)
+}
