@@ -29,11 +29,39 @@ pub fn blocks_to_send(ledger: Ledger, contents: [Block], capacity: u32) -> List<
     }
   }
 
+  // Blocks go in order of rank, and none is left behind for one that ranks after it.
+  claim every at in 1..result.size {
+    rank(ledger, contents, result[at - 1]) <= rank(ledger, contents, result[at])
+  }
+
+  claim every left in contents {
+    if is_waiting(ledger, left) and not result.has(left) {
+      every block in result {
+        rank(ledger, contents, block) <= rank(ledger, contents, left)
+      }
+    }
+  }
+
   waiting = contents.filter(block => is_waiting(ledger, block))
   var queue = candidates(ledger, waiting)
   prove queue.map(candidate => candidate.block) == waiting
+  prove every it in queue {
+    rank(ledger, contents, it.block)
+      == (it.is_routine, it.is_damaged, Int(it.blocks_left), it.block.observation)
+  }
+
   queue.sort_by(it => (it.is_routine, it.is_damaged, it.blocks_left, it.block.observation))
   queue.first_items(capacity).map(candidate => candidate.block)
+}
+
+spec fn rank(ledger: Ledger, contents: [Block], block: Block) -> (Bool, Bool, Int, u32) {
+  has_lost_a_block = ledger.accounts.get(block.observation) is some(account)
+    and any state in account.blocks { state.is_lost }
+  blocks_left = contents
+    .filter(other => is_waiting(ledger, other))
+    .count(other => other.observation == block.observation)
+
+  (not ledger.is_protected(block), has_lost_a_block, blocks_left, block.observation)
 }
 
 fn candidates(ledger: Ledger, waiting: [Block]) -> List<Candidate> {
@@ -45,8 +73,21 @@ fn candidates(ledger: Ledger, waiting: [Block]) -> List<Candidate> {
     candidate.block == waiting[at] and candidate.is_routine != ledger.is_protected(waiting[at])
   }
 
+  claim every candidate in result {
+    ledger.accounts.get(candidate.block.observation) is some(account)
+      and candidate.is_damaged == account.is_damaged
+      and candidate.blocks_left
+        == waiting.count(other => other.observation == candidate.block.observation)
+  }
+
   var blocks_left = Map<u32, Int>()
-  for block in waiting { blocks_left.increment(block.observation) }
+  for at, block in waiting {
+    invariant every number: u32 {
+      (blocks_left.get(number) else 0) == waiting[..at].count(other => other.observation == number)
+    }
+
+    blocks_left.increment(block.observation)
+  }
 
   waiting.map(block => Candidate {
     block,
