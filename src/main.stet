@@ -74,6 +74,9 @@ spec fn is_outcome(version: Version, outcome: Outcome) -> Bool {
 }
 
 fn main() -> u8 {
+  // A version that's stopped leaves no report, or part of one, and the exit code says so.
+  claim if replay.run failed _ { result == 4 and io.printed() == "".bytes }
+
   options = cli.read<Options>("onboard") catch e { return cli.report(e) }
   run(options) catch failure {
     return io.report(failure.exit_code, "onboard: {system.unquoted_line(failure.message)}")
