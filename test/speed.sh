@@ -24,3 +24,9 @@ repeat() { yes "$2" | head -n "$1"; }
   printf 'contact north 2000000 lose'
   repeat 400000 ' 2-1999999' | tr -d '\n'
 } | expect_quick 'many lost ranges that overlap' 2
+
+# This also has more observations than 16 bits can number.
+awk 'BEGIN {
+  print "area a 4"
+  for (n = 0; n < 100000; n++) print "observe o" n " a 1\ncontact north 1"
+}' | expect_quick 'a long history with little on board' 100000
