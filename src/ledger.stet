@@ -272,9 +272,10 @@ fn is_grouped_in_order(blocks: [Block]) -> Bool {
 
   var seen = Set<u32>()
   for at, block in blocks {
-    // These show that a block is new if its observation is, or if it has a higher index than the
-    // last.
+    // A block is new if its observation is.
     invariant every earlier in blocks[..at] { seen.has(earlier.observation) }
+
+    // It's also new if it has a higher index than the last.
     invariant every i in 0..at {
       if blocks[i].observation == blocks[at - 1].observation {
         blocks[i].index <= blocks[at - 1].index

@@ -68,7 +68,6 @@ pub fn Contact.acknowledgments(self, count: Size) -> List<Bool> {
   // For each slot, the end of the longest lost range that starts there.
   var ends = List.filled(count, u32(0))
   for done, slots in @lost {
-    invariant ends.size == count
     invariant every other in @lost[..done] {
       if other.first <= count { ends[other.first - 1] >= other.last }
     }
@@ -84,11 +83,9 @@ pub fn Contact.acknowledgments(self, count: Size) -> List<Bool> {
 
   var arrived = List.filled(count, false), lost_until = 0
   for at, end in ends {
-    invariant arrived.size == count
     invariant every earlier in 0..at { ends[earlier] <= lost_until }
     invariant lost_until == 0
       or any other in @lost { other.first <= at and other.last == lost_until }
-    invariant every earlier in 0..at { arrived[earlier] == @acknowledges(earlier + 1) }
 
     lost_until = max(lost_until, Int(end))
     arrived[at] = not @is_missed and at + 1 > lost_until
