@@ -45,6 +45,7 @@ version sent in every contact. With no file, the mission is read from standard i
 
 It exits with 0 after a report, 1 for a mistake in the mission, 2 for a wrong option or a file that
 can't be read, 3 if output was lost, and 4 if a version broke a rule or its areas didn't fit in memory.
+A closed pipe, as after `| head`, ends it quietly with 141. A crash in the C model ends it with 101.
 
 ## A mission
 Each line is one of these, and they happen in order. A word that starts with `#` begins a comment.
@@ -86,8 +87,8 @@ C model answers, but they're about runs that finish, so they don't show that one
 - The observations picked as home in only one version are exactly those, and each is picked once.
 
 **Proved** of a run, from the mission as it was read to the outcomes that the report is given:
-- Both versions run the same mission, and their outcomes aren't swapped. If either is stopped, no
-  report is printed.
+- Both versions run the same mission, and their outcomes aren't swapped. If either is stopped,
+  nothing is printed on standard output, and the exit code is 4.
 - The ledger is given each observation and each contact once, in the mission's order. It ends with one
   account for each observation, with that observation's size and protection.
 - The C model is given the mission's areas, and each observation in its turn, for an area that exists.
@@ -100,6 +101,7 @@ C model answers, but they're about runs that finish, so they don't show that one
 - It chooses from the ledger so far, the audited list of what's on board and the contact's capacity.
 - It sends only waiting blocks, none twice in a contact, and never more than the capacity.
 - It leaves no slot empty while a block waits, and sends no routine block while leaving a protected one.
+- It picks and orders observations' blocks just as the table above says.
 - It erases only delivered blocks, and each in the contact that delivers it.
 
 **Checked on every run,** by those refusals and audits, since nothing is proved about C: no protected
@@ -111,7 +113,7 @@ either version breaks one of these, there's no report. The audit takes the C mod
 - The C model: that an area holds no more than its size, which blocks it overwrites or turns away,
   the old version's choices, and that it passes the checks above.
 - Reading a mission, and the report's text and figures, apart from the counts and picks above.
-- The rest of the new version's sending order.
+- That the new version sends each observation's own blocks oldest first.
 - That neither version sees what's coming. Missions are cut short after each line, and each contact's
   losses are changed, and what was sent up to there has to stay the same.
 
@@ -122,4 +124,9 @@ slots. That comparison ignores spacing, so the columns are checked only on the s
 ## Size
 At each contact, all that's on board is audited, and the new version ranks it. A mission of 5 million
 blocks and 5,000 contacts, with 40,000 blocks on board, takes about 10 seconds and 50 MB. Memory grows
-with the blocks recorded: a single observation of 100 million blocks takes a few gigabytes.
+by 2 bytes for each block recorded, even one that's lost at once. So the largest observation, in a
+small area, takes about 80 seconds and 9 GB, and slow/largest_observation.sh runs it. Nothing limits
+a mission's total, so one that outgrows memory is ended by the runtime or the system, with no report.
+
+The C model also visits every area at each contact, even an empty one: 20,000 areas and 20,000
+contacts take about 4 seconds. A table's rows are all padded to its longest name.
