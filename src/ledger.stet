@@ -36,7 +36,7 @@ pub data Account { is_protected: Bool, is_damaged: Bool, blocks: List<State> }
 pub type Ledger { pub readonly accounts: List<Account> = [], blocks_aboard: Int = 0 }
   // This count spares each audit from reading the whole mission's blocks.
   claim @blocks_aboard == count_aboard(@accounts)
-  // That flag spares the planner from reading a whole observation's blocks.
+  // `is_damaged` spares the planner from reading a whole observation's blocks.
   claim every account in @accounts {
     account.is_damaged == any state in account.blocks { state.is_lost }
   }

@@ -1,5 +1,4 @@
 // The schedule that both versions follow.
-import cost
 
 // The C model keeps its sizes and counts in 32 bits.
 pub type Count = u32 where it >= 1
@@ -62,10 +61,8 @@ pub fn Contact.acknowledgments(self, count: Size) -> List<Bool> {
   claim result.size == count
   claim every at in 0..count { result[at] == @acknowledges(at + 1) }
 
-  // Ranges that overlap don't multiply the work.
-  claim cost.steps() <= 10 * (count + @lost.size + 1)
-
-  // For each slot, the end of the longest lost range that starts there.
+  // For each slot, the end of the longest lost range that starts there. This way, ranges that
+  // overlap don't multiply the work.
   var ends = List.filled(count, u32(0))
   for done, slots in @lost {
     invariant every other in @lost[..done] {

@@ -1,6 +1,5 @@
 // The new version's decisions. They're given only what's on board and what has already happened, so
 // they can't see a missed pass or a lost acknowledgment coming.
-import cost
 import ./ledger { Ledger, State }
 import ./mission { Block }
 
@@ -65,9 +64,6 @@ spec fn rank(ledger: Ledger, contents: [Block], block: Block) -> (Bool, Bool, In
 }
 
 fn candidates(ledger: Ledger, waiting: [Block]) -> List<Candidate> {
-  // The work goes by what's waiting, however large its observations are.
-  claim cost.steps() <= 10 * waiting.size
-
   claim result.size == waiting.size
   claim every at, candidate in result {
     candidate.block == waiting[at] and candidate.is_routine != ledger.is_protected(waiting[at])

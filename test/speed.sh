@@ -11,19 +11,23 @@ expect_quick() {
 
 repeat() { yes "$2" | head -n "$1"; }
 
-{
-  echo 'area a 4000000'
-  echo 'observe survey a 4000000'
-  echo 'contact north 3999999'
-  repeat 60000 'contact north 1 missed'
-} | expect_quick 'the last block of a large observation' 3999999
+# The observation is whole, or has lost its first block, or has lost its last.
+for blocks in 4000000 4000001 '4000001 protected'; do
+  {
+    echo 'area a 4000000'
+    echo "observe survey a $blocks"
+    echo 'contact north 3999999'
+    repeat 60000 'contact north 1 missed'
+  } | expect_quick "one block left of $blocks" 3999999
+done
 
-{
-  echo 'area a 2000000'
-  echo 'observe survey a 2000000'
-  printf 'contact north 2000000 lose'
-  repeat 400000 ' 2-1999999' | tr -d '\n'
-} | expect_quick 'many lost ranges that overlap' 2
+# The lost ranges are all the same, or each is inside the last, or each is around the last.
+for inset in 0 n '400000 - n'; do
+  awk 'BEGIN {
+    printf "area a 2000000\nobserve survey a 2000000\ncontact north 2000000 lose"
+    for (n = 0; n <= 400000; n++) { by = '"$inset"'; printf " %d-%d", 2 + by, 1999999 - by }
+  }' | expect_quick "lost ranges that overlap, inset by $inset" 2
+done
 
 # This also has more observations than 16 bits can number.
 awk 'BEGIN {
