@@ -1,19 +1,33 @@
 # Notes
 
 ## Open questions
-SPEC.md is a brief, so these were decided here. The owner may want them otherwise.
+None.
 
-- **Do the rules bind the old version too?** Taken as yes. It wastes contacts and storage, but it
-  breaks no rule.
-- **May a protected observation be turned away?** Yes. Recording is kept as it is: when an area is
-  full and its oldest block is protected, new blocks are refused, even protected ones, and even if
-  routine blocks lie further on. They count as recorded and lost ("no room"). The old version does
-  this even when that oldest block has been delivered, but not yet erased. Overwriting the oldest
-  routine block instead would save more protected ones, but changes how the C model records.
-- **May the new version lose a protected observation that the old one gets home?** It can today. It
-  sends the protected observation with the fewest blocks left first, so a larger one can keep its area
-  full. Sending the oldest first would avoid the case below, but can finish fewer in a short contact.
-  Here the new version turns away half of `late`:
+## Rules that must always hold
+They bind both versions. The old one wastes contacts and storage, but it breaks no rule.
+
+1. A block counts as delivered only after the ground has acknowledged it.
+2. A protected block is never overwritten before it's delivered, and no block is erased before then.
+3. No contact carries more blocks than its capacity.
+4. Every recorded block is delivered, still waiting or lost, and only one of those.
+5. Both versions face the same observations and lost acknowledgments, and neither sees them coming.
+   A deadline tells nothing of later contacts' capacities, whether they happen, or any lost
+   acknowledgments.
+6. The report names every observation that only one version gets home, and names no other as such.
+7. An observation is reported on time exactly when all its blocks were acknowledged by the end of its
+   due contact, and the report names exactly those that only one version gets home on time.
+8. Every observation with a deadline is on time, late, lost, overdue or not yet due, and only one of
+   those.
+9. Deadlines change nothing that the old version does. A mission without them gets a report with
+   nothing about timing, unless `--timing` asks for its table.
+
+## Other rules
+- Recording may turn away a protected observation. When an area is full and its oldest block is
+  protected, new blocks are refused, even protected ones, and even if routine blocks lie further on.
+  They count as recorded and lost ("no room"). The old version does this even when that oldest block
+  has been delivered, but not yet erased.
+- The new version may lose a protected observation that way which the old one gets home, since a
+  protected one that it puts off can keep its area full. Here it turns away half of `late`:
 
       area a 2
       area b 1
@@ -23,23 +37,13 @@ SPEC.md is a brief, so these were decided here. The owner may want them otherwis
       observe late a 2 protected
       contact south 9
 
-- **Should a mission's total size be limited?** It isn't, so three observations of the largest size
-  need 26 GB. A limit would refuse such a mission with a message. Running it would take a ledger that
-  counts lost blocks by spans, and not one by one.
-- **What are "the same lost acknowledgments" when the versions send different blocks?** A loss
-  belongs to a slot of a contact, as a radio fade would, and hits whichever block was sent in it.
-- **When is an observation home?** When every one of its blocks has been acknowledged. One that's
-  still waiting when the schedule ends isn't home.
-
-## Rules that must always hold
-1. A block counts as delivered only after the ground has acknowledged it.
-2. A protected block is never overwritten before it's delivered, and no block is erased before then.
-3. No contact carries more blocks than its capacity.
-4. Every recorded block is delivered, still waiting or lost, and only one of those.
-5. Both versions face the same observations and lost acknowledgments, and neither sees them coming.
-6. The report names every observation that only one version gets home, and names no other as such.
-
-## Other rules
+- A mission's total size has no limit.
+- A lost acknowledgment belongs to a slot of a contact, as a radio fade would, and hits whichever block
+  a version sent in it.
+- An observation that still has a block waiting when the schedule ends isn't home.
+- Whether an observation fits in its due contact is judged by slots alone, even in a contact that turns
+  out to be missed. A routine one has only the slots that all waiting protected blocks leave.
+- Before its due contact, an observation is urgent however large it is.
 - Neither version erases an undelivered block to make room, even one of an observation that can no
   longer get home. The new version still sends such blocks, after the others of their kind.
 - Acknowledgments arrive when a contact ends, so nothing is resent within the same contact.
