@@ -12,8 +12,15 @@ pub data Area { name: Name, size: Count }
 
 pub type Event = observe(Observation) | contact(Contact)
 
-// `area` is a position in the mission's areas.
-pub data Observation { name: Name, area: Size, size: Count, is_protected: Bool }
+// `area` is a position in the mission's areas. With a deadline, it's due `within` that many
+// contacts.
+pub data Observation {
+  name: Name,
+  area: Size,
+  size: Count,
+  is_protected: Bool,
+  within: Count? = none,
+}
 
 // Observations are numbered in the order that they're made, and their blocks too. Both start at 0.
 pub data Block { observation: u32, index: u32 }

@@ -63,8 +63,13 @@ fn Reader.read_area(edit self, words: [Str]) {
 }
 
 fn Reader.read_observation(edit self, words: [Str]) {
-  if words is not [_, _, _] | [_, _, _, "protected"] {
-    fail BadLine { message: "expected: observe NAME AREA BLOCKS [protected]" }
+  (is_protected, deadline): (Bool, Str?) = match words {
+    [_, _, _] => (false, none)
+    [_, _, _, "protected"] => (true, none)
+    [_, _, _, "within", count] => (false, count)
+    [_, _, _, "within", count, "protected"] | [_, _, _, "protected", "within", count] =>
+      (true, count)
+    else => fail BadLine { message: "expected: observe NAME AREA BLOCKS [protected] [within N]" }
   }
 
   name = parse_name(words[0])
@@ -79,7 +84,8 @@ fn Reader.read_observation(edit self, words: [Str]) {
     name,
     area,
     size: parse_count(words[2]),
-    is_protected: words.size == 4,
+    is_protected,
+    within: deadline.map(word => parse_count(word)),
   }
 
   @observation_names.add(name)

@@ -26,6 +26,22 @@ test "every kind of line is read" {
   }
 }
 
+test "a deadline comes before or after `protected`" {
+  within = Count(each(1, 4294967295))
+  (ending, is_protected) = each(
+    ("within {within}", false),
+    ("within {within} protected", true),
+    ("protected within {within}", true),
+  )
+  expect parse("area a 1\nobserve x a 2 {ending}").observations()
+    == [Observation { name: "x", area: 0, size: 2, is_protected, within }]
+}
+
+test "`within` and `protected` can still be names" {
+  expect parse("area within 1\nobserve protected within 2").observations()
+    == [Observation { name: "protected", area: 0, size: 2, is_protected: false }]
+}
+
 test "a file from Windows reads the same" {
   expect parse(concat([byte_order_mark, sample.replace("\n", "\r\n")])) == parse(sample)
 }
@@ -66,11 +82,29 @@ test "a line of the wrong shape is refused" {
   expect_mistake(each("area", "area b", "area b 1 2"), "expected: area NAME BLOCKS")
   expect_mistake(
     each("observe x a", "observe x a 1 protect", "observe x a 1 protected now"),
-    "expected: observe NAME AREA BLOCKS [protected]",
+    "expected: observe NAME AREA BLOCKS [protected] [within N]",
   )
   expect_mistake(
     each("contact x", "contact x 1 lose", "contact x 1 missed lose 1"),
     "expected: contact NAME CAPACITY [missed | lose SLOTS...]",
+  )
+}
+
+test "a deadline that's incomplete, repeated or out of place is refused" {
+  ending = each(
+    "1 within",
+    "1 within #2",
+    "1 protected within",
+    "1 within protected 2",
+    "1 within 2 3",
+    "1 within 2 within 2",
+    "1 within 2 protected within 2",
+    "1 protected within 2 protected",
+    "within 2 1",
+  )
+  expect_mistake(
+    "observe x a {ending}",
+    "expected: observe NAME AREA BLOCKS [protected] [within N]",
   )
 }
 
@@ -94,10 +128,10 @@ test "a name that the report couldn't show is refused" {
   )
 }
 
-test "a size out of range is refused" {
+test "a size or a deadline out of range is refused" {
   size = each("0", "-1", "1.5", "4294967296", "99999999999999999999")
   expect_mistake(
-    each("area b {size}", "observe x a {size}"),
+    each("area b {size}", "observe x a {size}", "observe x a 1 within {size}"),
     "expected a number from 1 to 4294967295, but found {size}",
   )
 }
