@@ -29,11 +29,22 @@ pub table Violation   | message: Str {
   wrong_contents      | "it doesn't hold the blocks that it should"
 }
 
-// An observation `is_damaged` once it has lost a block, since it can then never get home.
-pub data Account { is_protected: Bool, is_damaged: Bool, blocks: List<State> }
+pub data Account {
+  is_protected: Bool,
+  is_damaged: Bool,  // It has lost a block, so it can never get home.
+  due: Size?,        // The contact that it's due at, if it has a deadline.
+  home_at: Size?,    // The first contact by whose end every block had been acknowledged.
+  undelivered: Int,
+  blocks: List<State>,
+}
 
-// There's an account for each observation, in order.
-pub type Ledger { pub readonly accounts: List<Account> = [], blocks_aboard: Int = 0 }
+// There's an account for each observation, in order. Contacts are numbered from 1, and `contacts`
+// counts those that have happened.
+pub type Ledger {
+  pub readonly accounts: List<Account> = [],
+  pub readonly contacts: Size = 0,
+  blocks_aboard: Int = 0,
+}
   // This count spares each audit from reading the whole mission's blocks.
   claim @blocks_aboard == count_aboard(@accounts)
   // `is_damaged` spares the planner from reading a whole observation's blocks.
@@ -152,8 +163,15 @@ pub fn Ledger.enter_observation(edit self, observation: Observation, stored: u32
   blocks =
     List.filled_by(observation.size, at => if at < stored { State.waiting } else { State.refused })
   prove blocks.count(state => state.is_aboard) == stored
-  is_damaged = stored < observation.size
-  @accounts.push(Account { is_protected: observation.is_protected, is_damaged, blocks })
+  @accounts.push(Account {
+    is_protected: observation.is_protected,
+    is_damaged: stored < observation.size,
+    due: observation.within.map(count => Size(@contacts + count)),
+    home_at: none,
+    undelivered: observation.size,
+    blocks,
+  })
+
   @blocks_aboard += stored
 }
 
@@ -223,6 +241,7 @@ pub fn Ledger.enter_contact(edit self, contact: Contact, sent: [Block]) -> List<
   if sent.size > contact.capacity { fail Violation.over_capacity }
   if not sent.all(block => @is_aboard(block)) { fail Violation.not_aboard }
 
+  @contacts += 1
   acknowledged = contact.acknowledgments(sent.size)
   for at, block in sent {
     invariant @blocks_aboard == count_aboard(@accounts)
@@ -236,11 +255,20 @@ pub fn Ledger.enter_contact(edit self, contact: Contact, sent: [Block]) -> List<
     }
 
     if acknowledged[at] {
-      @accounts[block.observation].blocks[block.index] = :acknowledged
+      @accounts[block.observation].acknowledge(block.index, @contacts)
     }
   }
 
   acknowledged
+}
+
+fn Account.acknowledge(edit self, index: u32, contact_number: Size) {
+  // The old version resends blocks that have been delivered.
+  if @blocks[index] == :acknowledged { return }
+
+  @blocks[index] = :acknowledged
+  @undelivered -= 1
+  if @undelivered == 0 { @home_at = contact_number }
 }
 
 pub spec fn is_acknowledged(contact: Contact, sent: [Block], block: Block) -> Bool {

@@ -1,5 +1,5 @@
 import ./helpers { blocks }
-import ./mission { Slots }
+import ./mission { Count, Slots }
 
 const routine = Block { observation: 0, index: 0 }
 const protected = Block { observation: 1, index: 0 }
@@ -65,4 +65,30 @@ test "the total has every block under one heading" {
   ledger.enter_overwrite(routine)
   expect ledger.total()
     == Tally { recorded: 3, delivered: 1, waiting: 0, overwritten: 1, refused: 1 }
+}
+
+test "a deadline counts from the contacts so far, even missed and empty ones" {
+  var ledger = sample()
+  _ = ledger.enter_contact(Contact { ..clear_contact, is_missed: true }, [routine])
+  _ = ledger.enter_contact(Contact { ..clear_contact, capacity: 0 }, [])
+  for within in [Count(3), Count(4294967295)] {
+    ledger.enter_observation(
+      Observation { name: "c", area: 0, size: 1, is_protected: false, within },
+      1,
+    )
+  }
+
+  expect ledger.accounts.map(account => account.due) == [none, none, 5, 4294967297]
+}
+
+test "an observation gets home with its last block, however often the others are acknowledged" {
+  var ledger = Ledger()
+  ledger.enter_observation(Observation { name: "a", area: 0, size: 2, is_protected: false }, 2)
+  _ = ledger.enter_contact(clear_contact, blocks("0.1 0.1"))
+  _ = ledger.enter_contact(clear_contact, blocks("0.1"))
+  expect ledger.accounts[0].home_at is none
+  _ = ledger.enter_contact(clear_contact, blocks("0.0"))
+  expect ledger.accounts[0].home_at == 3
+  _ = ledger.enter_contact(clear_contact, blocks("0.0 0.1"))
+  expect ledger.accounts[0].home_at == 3
 }
