@@ -1,4 +1,4 @@
-// onboard [--observations] [--contacts] [MISSION]
+// onboard [--observations] [--contacts] [--timing] [MISSION]
 //
 // Runs a mission under the old recorder and the new, and reports what each one gets home.
 import cli
@@ -16,6 +16,7 @@ data Options {
   mission: cli.File?,
   observations: Bool,  // also show what became of every observation's blocks
   contacts: Bool,      // also show what each version sent in every contact
+  timing: Bool,        // also show when every observation was due, and when it got home
 }
 
 Options is cli.Cli { mission as "MISSION" }
@@ -63,6 +64,7 @@ fn run(options: Options) {
   var output = comparison.summary()
   if options.observations { output.add("\n{comparison.every_observation()}") }
   if options.contacts { output.add("\n{comparison.every_contact()}") }
+  if options.timing { output.add("\n{comparison.every_standing()}") }
 
   io.with_stdout(add => add(output)) catch e {
     fail Failure { exit_code: 3, message: "the report is incomplete: {e.text()}" }

@@ -80,9 +80,11 @@ test "a recorder that doesn't fit in memory stops the run" {
   }
 }
 
-fn expect_model_report(steps: [Step]) {
+// Tries the mission as it's given, and without its deadlines.
+fn expect_model_report(given: [Step]) {
+  steps = each(copy given, model.without_deadlines(given))
   with_tool(() => {
-    ran = run_command("--observations --contacts", input: model.mission_text(steps))
+    ran = run_command("--observations --contacts --timing", input: model.mission_text(steps))
     expect ran.exit_code == 0 and ran.stderr == ""
     expect ran.stdout.lines().map(line => line.words().list().join(" ")).join("\n")
       == model.expected_report(steps)
@@ -109,9 +111,9 @@ test "the report matches a plain model on missions of hundreds of blocks" with s
 test "the report matches a plain model when a contact empties a large area" with scenarios {
   expect_model_report([
     :area(300),
-    :observe(0, 290, true),
+    :observe(0, 290, true, none),
     :contact(300, [(280, 281)]),
-    :observe(0, 289, false),
+    :observe(0, 289, false, none),
     :contact(300, []),
   ])
 }
@@ -120,7 +122,7 @@ test "the report matches a plain model at the largest capacity" with scenarios {
   most = u32.max_value()
   expect_model_report([
     :area(9),
-    :observe(0, 9, false),
+    :observe(0, 9, false, none),
     :missed(most),
     :contact(most, [(7, most), (2, 2)]),
     :contact(most, [(most, most), (1, 1)]),

@@ -7,12 +7,12 @@ pub type Amount = Int where 1 <= it <= 300
 // One line of a mission. `lost` has each range's first and last slot.
 pub type Step =
   | area(size: Amount)
-  | observe(area: u8, size: Amount, is_protected: Bool)
+  | observe(area: u8, size: Amount, is_protected: Bool, within: u32?)
   | contact(capacity: u32, lost: List<(u32, u32)>)
   | missed(capacity: u32)
 
 // Turns any steps into a mission that's allowed, by making them name only areas and slots that
-// exist. No size or capacity in it is above `limit`.
+// exist. No size, capacity or deadline in it is above `limit`.
 pub fn valid(steps: [Step], limit: Amount) -> List<Step> {
   var mission = List<Step>(), areas = 0
   for step in steps {
@@ -21,13 +21,16 @@ pub fn valid(steps: [Step], limit: Amount) -> List<Step> {
         mission.push(:area(Amount(1 + (size - 1) % limit)))
         areas += 1
       }
-      :observe(area, size, is_protected) => {
+      :observe(area, size, is_protected, wanted) => {
         if areas == 0 {
           mission.push(:area(Amount(1 + area % limit)))
           areas = 1
         }
 
-        mission.push(:observe(u8(area % areas), Amount(1 + (size - 1) % limit), is_protected))
+        within = wanted.map(count => u32(1 + count % limit))
+        mission.push(
+          :observe(u8(area % areas), Amount(1 + (size - 1) % limit), is_protected, within)
+        )
       }
       :contact(wanted, ranges) => {
         capacity = u32(wanted % (limit + 1))
@@ -65,6 +68,7 @@ pub fn busy_mission(seed: Int, length: Size, limit: Amount) -> List<Step> {
         u8(rng.below(256)),
         Amount(1 + rng.below(limit.ceil_div(2))),
         rng.below(4) == 0,
+        if rng.below(3) == 0 { none } else { u32(rng.below(2) * rng.below(5)) },
       )
     })
   }
@@ -72,13 +76,20 @@ pub fn busy_mission(seed: Int, length: Size, limit: Amount) -> List<Step> {
   valid(steps, limit)
 }
 
+pub fn without_deadlines(steps: [Step]) -> List<Step> {
+  steps.map(step => match step {
+    :observe(area, size, is_protected, _) => Step.observe(area, size, is_protected, none)
+    else => step
+  })
+}
+
 // An observation's number, and a block's.
 type Label = (Int, Int)
 
-data Made { size: Int, is_protected: Bool }
+data Made { size: Int, is_protected: Bool, due: Int? }
 
-// The blocks that one contact carried, and how many of them were acknowledged.
-data Pass { sent: List<Label>, heard: Int }
+// The blocks that one contact carried, and those of them that were acknowledged.
+data Pass { station: Text, sent: List<Label>, heard: Set<Label> }
 
 type Model {
   is_new: Bool,
@@ -92,9 +103,9 @@ type Model {
   repeated: Int = 0,
 }
 
-fn Model.observe(edit self, area: Int, size: Int, is_protected: Bool) {
+fn Model.observe(edit self, area: Int, size: Int, is_protected: Bool, within: u32?) {
   number = @made.size
-  @made.push(Made { size, is_protected })
+  @made.push(Made { size, is_protected, due: within.map(count => @passes.size + count) })
   for index in 0..size {
     if @areas[area].size == @area_sizes[area] {
       if @made[@areas[area][0].0].is_protected {
@@ -110,12 +121,11 @@ fn Model.observe(edit self, area: Int, size: Int, is_protected: Bool) {
   }
 }
 
-fn Model.contact(edit self, capacity: u32, lost: [(u32, u32)]) {
+fn Model.contact(edit self, name: Str, capacity: u32, lost: [(u32, u32)]) {
   var queue = @aboard()
   if @is_new {
     ranks = List.filled_by(@made.size, number => {
-      is_damaged = count_of(@overwritten, number) + count_of(@refused, number) > 0
-      (not @made[number].is_protected, is_damaged, @waiting(number))
+      (not @made[number].is_protected, @is_damaged(number), @waiting(number))
     })
 
     queue.sort_by(label => (ranks[label.0], label))
@@ -127,7 +137,7 @@ fn Model.contact(edit self, capacity: u32, lost: [(u32, u32)]) {
     if not lost.any(((first, last)) => first <= at + 1 <= last) { heard.add(label) }
   }
 
-  @passes.push(Pass { sent: queue, heard: heard.size })
+  @passes.push(Pass { station: name, sent: queue, heard })
   @repeated += queue.count(label => @delivered.has(label))
   @delivered.add_all(heard)
   for edit area in @areas {
@@ -146,6 +156,36 @@ fn Model.waiting(self, number: Int) -> Int {
 
 fn Model.is_home(self, number: Int) -> Bool { count_of(@delivered, number) == @made[number].size }
 
+// Goes through the contacts again, until all of the observation's blocks have been heard.
+fn Model.home_at(self, number: Int) -> Int? {
+  var heard = Set<Label>()
+  for at, pass in @passes {
+    for label in pass.heard {
+      if label.0 == number { heard.add(label) }
+    }
+
+    if heard.size == @made[number].size { return at + 1 }
+  }
+
+  none
+}
+
+fn Model.standing(self, number: Int) -> Text {
+  if @home_at(number) is some(contact) {
+    place = "at contact {contact} ({@passes[contact - 1].station})"
+    due = @made[number].due else return "home {place}"
+    return if contact > due { "late {place}" } else { "on time {place}" }
+  }
+
+  if @is_damaged(number) { return "lost" }
+  due = @made[number].due else return "waiting"
+  if @passes.size < due { "not yet due" } else { "overdue" }
+}
+
+fn Model.is_damaged(self, number: Int) -> Bool {
+  count_of(@overwritten, number) + count_of(@refused, number) > 0
+}
+
 fn Model.fates(self, number: Int) -> Text {
   parts: List<Text> = [
     "{count_of(@delivered, number)} delivered",
@@ -157,8 +197,14 @@ fn Model.fates(self, number: Int) -> Text {
   parts.filter(part => not part.starts_with("0 ")).join(", ")
 }
 
-fn describe(number: Int, made: Made) -> Text {
-  "o{number} {if made.is_protected { "protected" } else { "routine" }} {made.size}"
+fn Made.kind(self) -> Str {
+  if @is_protected { "protected" } else { "routine" }
+}
+
+fn describe(number: Int, made: Made) -> Text { "o{number} {made.kind()} {made.size}" }
+
+fn describe_due(number: Int, made: Made) -> Text {
+  "o{number} {made.kind()} {made.due.map(due => "{due}") else "-"}"
 }
 
 fn Model.only_home(self, other: Model, title: Str, other_title: Str) -> Text {
@@ -175,22 +221,22 @@ fn Model.only_home(self, other: Model, title: Str, other_title: Str) -> Text {
 
 fn played(steps: [Step], is_new: Bool) -> Model {
   var model = Model { is_new }
-  for step in steps {
+  for at, step in steps {
     match step {
       :area(size) => {
         model.area_sizes.push(size)
         model.areas.push([])
       }
-      :observe(area, size, is_protected) => model.observe(area, size, is_protected)
-      :contact(capacity, lost) => model.contact(capacity, lost)
-      :missed(capacity) => model.contact(capacity, [(1, capacity)])
+      :observe(area, size, is_protected, within) => model.observe(area, size, is_protected, within)
+      :contact(capacity, lost) => model.contact(station(at), capacity, lost)
+      :missed(capacity) => model.contact(station(at), capacity, [(1, capacity)])
     }
   }
 
   model
 }
 
-// The whole report with both of its options, with one space between words.
+// The whole report with all of its options, with one space between words.
 pub fn expected_report(steps: [Step]) -> Text {
   models = [played(steps, false), played(steps, true)]
   numbers = List.filled_by(models[0].made.size, number => number)
@@ -214,7 +260,19 @@ pub fn expected_report(steps: [Step]) -> Text {
     {every_observation(models)}
 
     {every_contact(models, steps)}
+
+    {every_standing(models)}
     """
+}
+
+fn every_standing(models: [Model]) -> Text {
+  var text = "Observation kind due old new"
+  for number, made in models[0].made {
+    text.add("\n{describe_due(number, made)}")
+    for model in models { text.add(" {model.standing(number)}") }
+  }
+
+  text
 }
 
 fn every_observation(models: [Model]) -> Text {
@@ -230,7 +288,7 @@ fn every_contact(models: [Model], steps: [Step]) -> Text {
   var text = "Contact capacity version sent acknowledged in order", number = 0
   for at, step in steps {
     heading = match step {
-      :area(_) | :observe(_, _, _) => continue
+      :area(_) | :observe(_, _, _, _) => continue
       :contact(capacity, _) => "{station(at)} {capacity}"
       :missed(capacity) => "{station(at)} (missed) {capacity}"
     }
@@ -244,7 +302,7 @@ fn every_contact(models: [Model], steps: [Step]) -> Text {
 }
 
 fn Pass.row(self) -> Text {
-  var text = "{@sent.size} {@heard}", run = 0
+  var text = "{@sent.size} {@heard.size}", run = 0
   for at, (number, _) in @sent {
     run += 1
     is_last = at + 1 == @sent.size
@@ -269,8 +327,12 @@ pub fn mission_text(steps: [Step]) -> Text {
         text.add("area a{areas} {size}\n")
         areas += 1
       }
-      :observe(area, size, is_protected) => {
-        text.add("observe o{number} a{area} {size} {if is_protected { "protected" } else { "" }}\n")
+      :observe(area, size, is_protected, within) => {
+        var extras = List<Text>()
+        if is_protected { extras.push("protected") }
+        if within is some(count) { extras.push("within {count}") }
+        if number % 2 == 1 { extras.reverse() }
+        text.add("observe o{number} a{area} {size} {extras.join(" ")}\n")
         number += 1
       }
       :contact(capacity, lost) => {

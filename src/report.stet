@@ -1,8 +1,9 @@
 // Puts the two versions' outcomes side by side.
 import unicode
-import ./ledger { Tally }
-import ./mission { Mission, Observation }
+import ./ledger { Account, Ledger, Tally }
+import ./mission { Contact, Mission, Observation }
 import ./replay { Outcome, Playback }
+import ./timing
 
 pub data Comparison { mission: Mission, legacy: Outcome, replacement: Outcome }
 
@@ -45,6 +46,22 @@ pub fn Comparison.every_contact(self) -> Text {
   }
 
   unicode.format_table(rows, [:left, :right, :left, :right, :right])
+}
+
+pub fn Comparison.every_standing(self) -> Text {
+  contacts = @mission.contacts()
+  var rows: List<List<Text>> = [["Observation", "kind", "due", "old", "new"]]
+  for number, observation in @mission.observations() {
+    rows.push([
+      observation.name,
+      kind(observation.is_protected),
+      due_text(@legacy.ledger.accounts[number]),
+      standing_text(@legacy.ledger, number, contacts),
+      standing_text(@replacement.ledger, number, contacts),
+    ])
+  }
+
+  unicode.format_table(rows, [:left, :left, :right])
 }
 
 fn playback_row(
@@ -121,6 +138,18 @@ fn figures(outcome: Outcome) -> List<(Text, Int)> {
 
 fn kind(is_protected: Bool) -> Str {
   if is_protected { "protected" } else { "routine" }
+}
+
+fn due_text(account: Account) -> Text {
+  if account.due is some(due) { "{due}" } else { "-" }
+}
+
+// As in "overdue" or "late at contact 3 (polar)".
+fn standing_text(ledger: Ledger, number: Int, contacts: [Contact]) -> Text {
+  account = ledger.accounts[number]
+  label = timing.standing(account, ledger.contacts).label
+  home_at = account.home_at else return label
+  "{label} at contact {home_at} ({contacts[home_at - 1].name})"
 }
 
 // As in "3 delivered, 1 lost (overwritten)".
