@@ -124,8 +124,10 @@ fn Model.observe(edit self, area: Int, size: Int, is_protected: Bool, within: u3
 fn Model.contact(edit self, name: Str, capacity: u32, lost: [(u32, u32)]) {
   var queue = @aboard()
   if @is_new {
+    urgent = @urgent(capacity)
     ranks = List.filled_by(@made.size, number => {
-      (not @made[number].is_protected, @is_damaged(number), @waiting(number))
+      turn = urgent.find(number) else urgent.size
+      (not @made[number].is_protected, turn, @is_damaged(number), @waiting(number))
     })
 
     queue.sort_by(label => (ranks[label.0], label))
@@ -144,6 +146,33 @@ fn Model.contact(edit self, name: Str, capacity: u32, lost: [(u32, u32)]) {
     while area.first() is some(oldest) and heard.has(oldest) { _ = area.remove(0) }
     if @is_new { area.retain(label => not heard.has(label)) }
   }
+}
+
+// The observations that are urgent at the next contact, each in its turn.
+fn Model.urgent(self, capacity: u32) -> List<Int> {
+  now = @passes.size + 1
+  var urgent = List<Int>()
+  for is_protected in [true, false] {
+    var slots_left = Int(capacity)
+    if not is_protected {
+      slots_left -= @aboard().count(label => @made[label.0].is_protected)
+    }
+
+    var turns = List<(Int, Int, Int)>()
+    for number, made in @made {
+      if made.is_protected == is_protected and made.due is some(due) {
+        turns.push((due, @waiting(number), number))
+      }
+    }
+
+    for (due, waiting, number) in turns.sorted() {
+      if @is_damaged(number) or due < now or (due == now and waiting > slots_left) { continue }
+      urgent.push(number)
+      slots_left -= waiting
+    }
+  }
+
+  urgent
 }
 
 fn count_of(labels: Set<Label>, number: Int) -> Int { labels.count(label => label.0 == number) }

@@ -1,12 +1,23 @@
 // The new version's decisions. They're given only what's on board and what has already happened, so
 // they can't see a missed pass or a lost acknowledgment coming.
-import ./ledger { Ledger, State }
+import ./ledger { Account, Ledger, State }
 import ./mission { Block }
 
-data Candidate { block: Block, is_routine: Bool, is_damaged: Bool, blocks_left: Size }
+// `due` is an urgent observation's due contact. The others' is `not_urgent`, which sorts after
+// those.
+data Candidate { block: Block, is_routine: Bool, due: Int, is_damaged: Bool, blocks_left: Size }
+
+const not_urgent = Int.max_value()
+
+type Rank = (Bool, Int, Bool, Int, u32)
+
+fn Candidate.rank(self) -> Rank {
+  (@is_routine, @due, @is_damaged, @blocks_left, @block.observation)
+}
 
 // Chooses a block for each slot of a contact, from the recorder's `contents`. Protected blocks go
-// first. Then whole observations go before damaged ones, and those nearest to home before the rest.
+// first, and within each kind the urgent observations, earliest due first. Then whole observations
+// go before damaged ones, and those nearest to home before the rest.
 pub fn blocks_to_send(ledger: Ledger, contents: [Block], capacity: u32) -> List<Block> {
   claim result.size <= capacity
   claim every block in result { contents.has(block) and is_waiting(ledger, block) }
@@ -44,13 +55,23 @@ pub fn blocks_to_send(ledger: Ledger, contents: [Block], capacity: u32) -> List<
   waiting = contents.filter(block => is_waiting(ledger, block))
   var queue = candidates(ledger, waiting)
   prove queue.map(candidate => candidate.block) == waiting
-  prove every it in queue {
-    rank(ledger, contents, it.block)
-      == (it.is_routine, it.is_damaged, Int(it.blocks_left), it.block.observation)
+  queue.sort_by(it => it.rank())
+  put_off_what_wont_fit(edit queue, capacity, ledger.contacts + 1)
+  queue.first_items(capacity).map(candidate => candidate.block)
+}
+
+// An observation that's due now isn't urgent unless all of it fits. Each kind's are queued smallest
+// first, so once one is cut off, none behind it would fit in the slots that it gives up. Nor would
+// a routine one get a protected one's slots.
+fn put_off_what_wont_fit(edit queue: List<Candidate>, capacity: u32, now: Int) {
+  cut_off = queue.get(capacity) else return
+  if cut_off.due != now { return }
+
+  for edit it in queue {
+    if it.due == now and it.rank() >= cut_off.rank() { it.due = not_urgent }
   }
 
-  queue.sort_by(it => (it.is_routine, it.is_damaged, it.blocks_left, it.block.observation))
-  queue.first_items(capacity).map(candidate => candidate.block)
+  queue.sort_by(it => it.rank())
 }
 
 spec fn rank(ledger: Ledger, contents: [Block], block: Block) -> (Bool, Bool, Int, u32) {
@@ -88,9 +109,15 @@ fn candidates(ledger: Ledger, waiting: [Block]) -> List<Candidate> {
   waiting.map(block => Candidate {
     block,
     is_routine: not ledger.is_protected(block),
+    due: urgency(ledger.accounts[block.observation], ledger.contacts + 1),
     is_damaged: ledger.accounts[block.observation].is_damaged,
     blocks_left: blocks_left.get(block.observation) else panic("every block was counted"),
   })
+}
+
+// This supposes that the observation will fit, if it's due now.
+fn urgency(account: Account, now: Int) -> Int {
+  if account.due is some(due) and due >= now and not account.is_damaged { due } else { not_urgent }
 }
 
 // Every acknowledged block is erased at once, even if the one before it has to be sent again.
