@@ -52,6 +52,10 @@ pub fn Mission.contacts(self) -> List<Contact> {
   @events.filter_map(event => if event is :contact(contact) { contact } else { none })
 }
 
+pub fn Mission.has_deadlines(self) -> Bool {
+  @events.any(event => event is :observe(observation) and observation.within is not none)
+}
+
 // The C model stops the program if it's given an area that it doesn't have.
 pub spec fn Mission.has_its_areas(self) -> Bool {
   every event in @events {

@@ -248,6 +248,19 @@ fn Model.only_home(self, other: Model, title: Str, other_title: Str) -> Text {
   "Only the {title} version gets home:\nobservation kind blocks in the {other_title} version\n{rows}"
 }
 
+fn Model.only_on_time(self, other: Model, title: Str, other_title: Str) -> Text {
+  var rows = ""
+  for number, made in @made {
+    if @standing(number).starts_with("on time")
+        and not other.standing(number).starts_with("on time") {
+      rows.add("{describe_due(number, made)} {other.standing(number)}\n")
+    }
+  }
+
+  if rows == "" { return "Only the {title} version is on time: nothing\n" }
+  "Only the {title} version is on time:\nobservation kind due in the {other_title} version\n{rows}"
+}
+
 fn played(steps: [Step], is_new: Bool) -> Model {
   var model = Model { is_new }
   for at, step in steps {
@@ -270,10 +283,12 @@ pub fn expected_report(steps: [Step]) -> Text {
   models = [played(steps, false), played(steps, true)]
   numbers = List.filled_by(models[0].made.size, number => number)
   protected = numbers.filter(number => models[0].made[number].is_protected)
+  with_deadline = numbers.filter(number => models[0].made[number].due is not none)
+  has_deadlines = not with_deadline.is_empty()
   """
     {models[1].only_home(models[0], "new", "old")}
     {models[0].only_home(models[1], "old", "new")}
-    Totals old new
+    {if has_deadlines { on_time_sections(models) } else { "" }}Totals old new
     observations made {both(models, model => model.made.size)}
     home {both(models, model => numbers.count(number => model.is_home(number)))}
     protected observations made {protected.size} {protected.size}
@@ -285,13 +300,29 @@ pub fn expected_report(steps: [Step]) -> Text {
     lost (no room) {both(models, model => model.refused.size)}
     blocks sent {both(models, model => model.passes.sum(pass => pass.sent.size))}
     already delivered {both(models, model => model.repeated)}
-
+    {if has_deadlines { deadline_totals(models, with_deadline) } else { "" }}
     {every_observation(models)}
 
     {every_contact(models, steps)}
 
     {every_standing(models)}
     """
+}
+
+fn on_time_sections(models: [Model]) -> Text {
+  "{models[1].only_on_time(models[0], "new", "old")}\n"
+    + "{models[0].only_on_time(models[1], "old", "new")}\n"
+}
+
+fn deadline_totals(models: [Model], numbers: [Int]) -> Text {
+  var text = "observations with a deadline {numbers.size} {numbers.size}\n"
+  for label in "on time,late,lost,overdue,not yet due".split(',') {
+    counts =
+      both(models, model => numbers.count(number => model.standing(number).starts_with(label)))
+    text.add("{label} {counts}\n")
+  }
+
+  text
 }
 
 fn every_standing(models: [Model]) -> Text {

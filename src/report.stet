@@ -8,12 +8,17 @@ import ./timing
 pub data Comparison { mission: Mission, legacy: Outcome, replacement: Outcome }
 
 pub fn Comparison.summary(self) -> Text {
-  sections: List<Text> = [
+  var sections: List<Text> = [
     @only_home("new", @replacement, "old", @legacy),
     @only_home("old", @legacy, "new", @replacement),
-    @totals(),
   ]
 
+  if @mission.has_deadlines() {
+    sections.push(@only_on_time("new", @replacement, "old", @legacy))
+    sections.push(@only_on_time("old", @legacy, "new", @replacement))
+  }
+
+  sections.push(@totals())
   sections.join("\n")
 }
 
@@ -108,17 +113,50 @@ fn Comparison.only_home(
   "{heading}\n{unicode.format_table(rows, [:left, :left, :right])}"
 }
 
+fn Comparison.only_on_time(
+  self,
+  title: Str,
+  outcome: Outcome,
+  other_title: Str,
+  other: Outcome,
+) -> Text {
+  heading = "Only the {title} version is on time:"
+  numbers = timing.on_time_unlike(outcome.ledger, other.ledger)
+  if numbers.is_empty() { return "{heading} nothing\n" }
+
+  observations = @mission.observations()
+  contacts = @mission.contacts()
+  var rows: List<List<Text>> = [["observation", "kind", "due", "in the {other_title} version"]]
+  for number in numbers {
+    observation = observations[number]
+    rows.push([
+      observation.name,
+      kind(observation.is_protected),
+      due_text(outcome.ledger.accounts[number]),
+      standing_text(other.ledger, number, contacts),
+    ])
+  }
+
+  "{heading}\n{unicode.format_table(rows, [:left, :left, :right])}"
+}
+
 fn Comparison.totals(self) -> Text {
   var rows: List<List<Text>> = [["Totals", "old", "new"]]
-  new_figures = figures(@replacement)
-  for at, (label, old_figure) in figures(@legacy) {
+  new_figures = @figures(@replacement)
+  for at, (label, old_figure) in @figures(@legacy) {
     rows.push([label, "{old_figure}", "{new_figures[at].1}"])
   }
 
   unicode.format_table(rows, [:left, :right, :right])
 }
 
-fn figures(outcome: Outcome) -> List<(Text, Int)> {
+fn Comparison.figures(self, outcome: Outcome) -> List<(Text, Int)> {
+  var figures = delivery_figures(outcome)
+  if @mission.has_deadlines() { figures += deadline_figures(outcome.ledger) }
+  figures
+}
+
+fn delivery_figures(outcome: Outcome) -> List<(Text, Int)> {
   accounts = outcome.ledger.accounts
   total = outcome.ledger.total()
   [
@@ -134,6 +172,14 @@ fn figures(outcome: Outcome) -> List<(Text, Int)> {
     ("blocks sent", outcome.playbacks.sum(playback => playback.slots_used())),
     ("  already delivered", outcome.playbacks.sum(playback => playback.repeated)),
   ]
+}
+
+fn deadline_figures(ledger: Ledger) -> List<(Text, Int)> {
+  var figures: List<(Text, Int)> = [
+    ("observations with a deadline", ledger.accounts.count(account => account.due is not none)),
+  ]
+  for (standing, count) in timing.totals(ledger) { figures.push(("  {standing.label}", count)) }
+  figures
 }
 
 fn kind(is_protected: Bool) -> Str {
