@@ -67,6 +67,22 @@ test "neither version sees what's coming on long missions" {
   expect_no_foresight(model.busy_mission(each(0..5), 40, 8), each(Version.all))
 }
 
+fn expect_deadlines_ignored(steps: [Step]) {
+  timed = run(parse(model.mission_text(steps)), :legacy)
+  plain = run(parse(model.mission_text(model.without_deadlines(steps))), :legacy)
+  expect timed.playbacks == plain.playbacks
+  expect timed.ledger.accounts.map(account => Account { ..account, due: none })
+    == plain.ledger.accounts
+}
+
+test "deadlines change nothing that the old version does" (steps: List<Step>) {
+  expect_deadlines_ignored(model.valid(steps, 8))
+}
+
+test "the old version ignores deadlines on long missions" {
+  expect_deadlines_ignored(model.busy_mission(each(0..10), 150, 8))
+}
+
 const one_miss = "area a 4\nobserve first a 2 protected\nobserve second a 1\ncontact north 1 missed"
 
 test "a recorder that sends too much is caught" {

@@ -3,9 +3,9 @@
 # if it did the same work over and over.
 set -eu
 
-# Runs the mission on standard input. Both versions have to deliver $2 blocks.
+# Runs the mission on standard input, with the option $3 if any. Both versions have to deliver $2 blocks.
 expect_quick() {
-  timeout 30 "$PROGRAM" > report || { echo "$1: too slow, or failed"; exit 1; }
+  timeout 30 "$PROGRAM" ${3:-} > report || { echo "$1: too slow, or failed"; exit 1; }
   grep -Eq "^  delivered +$2 +$2\$" report || { echo "$1: wrong report"; cat report; exit 1; }
 }
 
@@ -34,3 +34,14 @@ awk 'BEGIN {
   print "area a 4"
   for (n = 0; n < 100000; n++) print "observe o" n " a 1\ncontact north 1"
 }' | expect_quick 'a long history with little on board' 100000
+
+# Only the new version gets each `soon` home on time, so both tables of standings are long.
+awk 'BEGIN {
+  print "area a 4"
+  for (n = 0; n < 50000; n++) {
+    print "observe plain" n " a 1\nobserve soon" n " a 1 within 1\ncontact north 1\ncontact south 1"
+  }
+}' | expect_quick 'a long history of deadlines' 100000 --timing
+tr -s ' ' < report > words
+grep -qxF 'soon49999 routine 99999 late at contact 100000 (south)' words
+grep -qxF ' on time 0 50000' words
