@@ -1,5 +1,7 @@
 // The new version's decisions. They're given only what's on board and what has already happened, so
 // they can't see a missed pass or a lost acknowledgment coming.
+part planner_proof
+
 import ./ledger { Account, Ledger, State }
 import ./mission { Block }
 
@@ -41,47 +43,100 @@ pub fn blocks_to_send(ledger: Ledger, contents: [Block], capacity: u32) -> List<
 
   // Blocks go in order of rank, and none is left behind for one that ranks after it.
   claim every at in 1..result.size {
-    rank(ledger, contents, result[at - 1]) <= rank(ledger, contents, result[at])
+    rank(ledger, contents, capacity, result[at - 1]) <= rank(ledger, contents, capacity, result[at])
   }
 
   claim every left in contents {
     if is_waiting(ledger, left) and not result.has(left) {
       every block in result {
-        rank(ledger, contents, block) <= rank(ledger, contents, left)
+        rank(ledger, contents, capacity, block) <= rank(ledger, contents, capacity, left)
       }
     }
   }
 
   waiting = contents.filter(block => is_waiting(ledger, block))
-  var queue = candidates(ledger, waiting)
-  prove queue.map(candidate => candidate.block) == waiting
-  queue.sort_by(it => it.rank())
-  put_off_what_wont_fit(edit queue, capacity, ledger.contacts + 1)
+  queue = queue_for(ledger, waiting, capacity)
+  proof the_front_ranks_first(ledger, waiting, queue, capacity)
   queue.first_items(capacity).map(candidate => candidate.block)
 }
 
-// An observation that's due now isn't urgent unless all of it fits. Each kind's are queued smallest
-// first, so once one is cut off, none behind it would fit in the slots that it gives up. Nor would
-// a routine one get a protected one's slots.
-fn put_off_what_wont_fit(edit queue: List<Candidate>, capacity: u32, now: Int) {
-  cut_off = queue.get(capacity) else return
-  if cut_off.due != now { return }
-
-  for edit it in queue {
-    if it.due == now and it.rank() >= cut_off.rank() { it.due = not_urgent }
+// Only the first `capacity` candidates are sure to have their final rank.
+fn queue_for(ledger: Ledger, waiting: [Block], capacity: u32) -> List<Candidate> {
+  claim is_permutation(result.map(it => it.block), waiting)
+  claim result.sorted((a, b) => a.rank() < b.rank())
+  claim every at, it in result {
+    it.rank() <= rank_among(ledger, waiting, capacity, it.block)
+      and (at >= capacity or it.rank() == rank_among(ledger, waiting, capacity, it.block))
   }
 
+  var queue = candidates(ledger, waiting)
+  prove queue.map(it => it.block) == waiting
+  prove every it in queue { it.rank() == rank_if_it_fits(ledger, waiting, it.block) }
   queue.sort_by(it => it.rank())
+  prove every it in queue {
+    (slots_needed(ledger, waiting, it.rank()) > capacity)
+      == (capacity < queue.size and queue[capacity].rank() <= it.rank())
+  } by {
+    overflows_from_the_cut(ledger, waiting, queue, capacity, it.rank())
+  }
+
+  // An observation that's due now isn't urgent unless all of it fits. Each kind's are queued
+  // smallest first, so once one is cut off, none behind it would fit in the slots that it gives up.
+  // Nor would a routine one get a protected one's slots.
+  now = ledger.contacts + 1
+  if queue.get(capacity) is some(cut_off) and cut_off.due == now {
+    spec before = queue
+    queue = queue.map(it => if it.due == now and it.rank() >= cut_off.rank() {
+      Candidate { ..it, due: not_urgent }
+    } else {
+      it
+    })
+
+    prove queue.map(it => it.block) == before.map(it => it.block)
+    prove every it in queue { it.rank() == rank_among(ledger, waiting, capacity, it.block) }
+    queue.sort_by(it => it.rank())
+  }
+
+  queue
 }
 
-spec fn rank(ledger: Ledger, contents: [Block], block: Block) -> (Bool, Bool, Int, u32) {
-  has_lost_a_block = ledger.accounts.get(block.observation) is some(account)
-    and any state in account.blocks { state.is_lost }
-  blocks_left = contents
-    .filter(other => is_waiting(ledger, other))
-    .count(other => other.observation == block.observation)
+spec fn rank(ledger: Ledger, contents: [Block], capacity: u32, block: Block) -> Rank {
+  rank_among(ledger, contents.filter(other => is_waiting(ledger, other)), capacity, block)
+}
 
-  (not ledger.is_protected(block), has_lost_a_block, blocks_left, block.observation)
+spec fn rank_among(ledger: Ledger, waiting: [Block], capacity: u32, block: Block) -> Rank {
+  turn = rank_if_it_fits(ledger, waiting, block)
+  wont_fit = turn.1 == ledger.contacts + 1 and slots_needed(ledger, waiting, turn) > capacity
+  if wont_fit { (turn.0, not_urgent, turn.2, turn.3, turn.4) } else { turn }
+}
+
+// Counts the blocks of the observation with this turn, and of all whose turn is earlier.
+spec fn slots_needed(ledger: Ledger, waiting: [Block], turn: Rank) -> Int {
+  waiting.count(other => rank_if_it_fits(ledger, waiting, other) <= turn)
+}
+
+spec fn rank_if_it_fits(ledger: Ledger, waiting: [Block], block: Block) -> Rank {
+  due = reachable_due(ledger, block) else not_urgent
+  blocks_left = waiting.count(other => other.observation == block.observation)
+  (
+    not ledger.is_protected(block),
+    due,
+    has_lost_a_block(ledger, block),
+    blocks_left,
+    block.observation,
+  )
+}
+
+// The due contact of the block's observation, unless that's past or it can't get home.
+spec fn reachable_due(ledger: Ledger, block: Block) -> Int? {
+  account = try ledger.accounts.get(block.observation)
+  due = try account.due
+  if due <= ledger.contacts or has_lost_a_block(ledger, block) { none } else { due }
+}
+
+spec fn has_lost_a_block(ledger: Ledger, block: Block) -> Bool {
+  ledger.accounts.get(block.observation) is some(account)
+    and any state in account.blocks { state.is_lost }
 }
 
 fn candidates(ledger: Ledger, waiting: [Block]) -> List<Candidate> {
@@ -92,6 +147,7 @@ fn candidates(ledger: Ledger, waiting: [Block]) -> List<Candidate> {
 
   claim every candidate in result {
     ledger.accounts.get(candidate.block.observation) is some(account)
+      and candidate.due == (reachable_due(ledger, candidate.block) else not_urgent)
       and candidate.is_damaged == account.is_damaged
       and candidate.blocks_left
         == waiting.count(other => other.observation == candidate.block.observation)
