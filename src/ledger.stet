@@ -2,7 +2,7 @@
 // reports is entered here, and an entry that would break a rule is refused.
 part audit_proof
 
-import ./mission { Block, Contact, Observation }
+import ./mission { Block, Contact, Count, Observation }
 
 // A block that's `acknowledged` still takes up room, and one that's `erased` no longer does.
 pub table State | is_aboard: Bool | is_delivered: Bool | is_lost: Bool {
@@ -51,6 +51,16 @@ pub type Ledger {
   claim every account in @accounts {
     account.is_damaged == any state in account.blocks { state.is_lost }
   }
+  // `undelivered` spares each contact from that too.
+  claim every account in @accounts { account.knows_if_home() }
+  // An observation can only have got home at a contact that has happened.
+  claim every account in @accounts {
+    if account.home_at is some(contact) { 1 <= contact <= @contacts }
+  }
+  claim every method except [enter_contact] {
+    @contacts == old @contacts
+      and every number, account in old @accounts { @accounts[number].home_at == account.home_at }
+  }
   // No protected block is overwritten before delivery.
   claim every account in @accounts {
     if account.is_protected {
@@ -66,7 +76,7 @@ pub type Ledger {
   claim every method {
     every block: Block { may_become((old self).state(block), @state(block)) }
   }
-  // An account keeps the size and the protection that it was opened with.
+  // An account keeps the size, protection and due contact that it was opened with.
   claim every method { keeps_accounts(old @accounts, @accounts) }
   // Only an overwrite loses a block that was waiting.
   claim every method except [enter_overwrite] {
@@ -101,7 +111,27 @@ spec fn keeps_accounts(was: [Account], now: [Account]) -> Bool {
   was.size <= now.size and every number, account in was {
     now[number].is_protected == account.is_protected
       and now[number].blocks.size == account.blocks.size
+      and now[number].due == account.due
   }
+}
+
+spec fn Account.knows_if_home(self) -> Bool {
+  @undelivered == @blocks.count(state => not state.is_delivered)
+    and (@home_at is not none) == every state in @blocks { state.is_delivered }
+}
+
+// An observation that was already home keeps its contact, and one that has just got home has this
+// one.
+spec fn dates_arrivals(was: [Account], now: [Account], contact: Int) -> Bool {
+  was.size == now.size and every number, account in was {
+    now[number].home_at == account.home_at
+      or account.home_at is none and now[number].home_at is some(at) and at == contact
+  }
+}
+
+pub spec fn Account.is_due(self, within: Count?, contacts_before: Int) -> Bool {
+  count = within else return @due is none
+  @due is some(due) and due == contacts_before + count
 }
 
 spec fn differ_only_at(was: Ledger, now: Ledger, block: Block) -> Bool {
@@ -154,6 +184,8 @@ pub fn Ledger.enter_observation(edit self, observation: Observation, stored: u32
       and @accounts.last() is some(account)
       and account.is_protected == observation.is_protected
       and account.blocks.size == observation.size
+      and account.is_due(observation.within, @contacts)
+      and account.home_at is none
       and every at, state in account.blocks {
         state == if at < stored { State.waiting } else { State.refused }
       }
@@ -238,6 +270,11 @@ pub fn Ledger.enter_contact(edit self, contact: Contact, sent: [Block]) -> List<
     }
   }
 
+  // Every contact has a number, and a resend doesn't move the one that got an observation home.
+  claim if succeeds {
+    @contacts == old @contacts + 1 and dates_arrivals(old @accounts, @accounts, @contacts)
+  }
+
   if sent.size > contact.capacity { fail Violation.over_capacity }
   if not sent.all(block => @is_aboard(block)) { fail Violation.not_aboard }
 
@@ -246,6 +283,8 @@ pub fn Ledger.enter_contact(edit self, contact: Contact, sent: [Block]) -> List<
   for at, block in sent {
     invariant @blocks_aboard == count_aboard(@accounts)
     invariant @accounts.size == (old @accounts).size and keeps_accounts(old @accounts, @accounts)
+    invariant every account in @accounts { account.knows_if_home() }
+    invariant dates_arrivals(old @accounts, @accounts, @contacts)
     invariant every other: Block {
       if is_acknowledged(contact, sent[..at], other) {
         @state(other) == State.acknowledged
