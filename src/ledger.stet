@@ -107,7 +107,7 @@ spec fn count_aboard(accounts: [Account]) -> Int {
   accounts.sum(account => account.blocks.count(state => state.is_aboard))
 }
 
-spec fn keeps_accounts(was: [Account], now: [Account]) -> Bool {
+pub spec fn keeps_accounts(was: [Account], now: [Account]) -> Bool {
   was.size <= now.size and every number, account in was {
     now[number].is_protected == account.is_protected
       and now[number].blocks.size == account.blocks.size
@@ -122,7 +122,7 @@ spec fn Account.knows_if_home(self) -> Bool {
 
 // An observation that was already home keeps its contact, and one that has just got home has this
 // one.
-spec fn dates_arrivals(was: [Account], now: [Account], contact: Int) -> Bool {
+pub spec fn dates_arrivals(was: [Account], now: [Account], contact: Int) -> Bool {
   was.size == now.size and every number, account in was {
     now[number].home_at == account.home_at
       or account.home_at is none and now[number].home_at is some(at) and at == contact

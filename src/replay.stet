@@ -1,8 +1,11 @@
 // Runs a mission on the C recorder, and enters all that happens in a ledger.
-import ./ledger { Account, Ledger, State, is_acknowledged }
+part replay_proof
+
+import ./ledger { Account, Ledger, State, dates_arrivals, is_acknowledged, keeps_accounts }
 import ./mission { Block, Contact, Event, Mission, Observation }
 import ./planner
 import ./recorder { Recorder, Span }
+import ./timing
 
 // Both versions record through the C model. They differ only in what they do during a contact.
 pub table Version | title: Str {
@@ -54,6 +57,26 @@ pub fn run(mission: Mission, version: Version) -> Outcome {
     every block: Block { result.ledger.is_delivered(block) == was_acknowledged(block) }
   }
 
+  // Contacts are numbered in the mission's order, and a deadline counts from its own line.
+  claim before Ledger.enter_contact(known, _, _) {
+    known.contacts == Ledger.enter_contact.calls.size
+  }
+
+  claim if succeeds { has_deadlines_of(result.ledger, mission.events) }
+
+  // An observation is on time just if all its blocks were acknowledged by the end of its due
+  // contact.
+  claim if succeeds {
+    every number, account in result.ledger.accounts {
+      timing.is_on_time(account)
+        == (account.due is some(due) and every block: Block {
+          if block.observation == number and block.index < account.blocks.size {
+            was_acknowledged_by(block, due)
+          }
+        })
+    }
+  }
+
   // The recorder has the mission's areas, and is given each observation in its turn.
   claim before Recorder.open(sizes) { sizes == mission.areas.map(area => area.size) }
   claim before Recorder.record(_, area, number, size, is_protected) {
@@ -76,9 +99,24 @@ pub fn run(mission: Mission, version: Version) -> Outcome {
 
   var recorder = Recorder.open(mission.areas.map(area => area.size))
   var ledger = Ledger(), playbacks = List<Playback>()
+  spec var history: [Ledger] = [ledger]
   for at, event in mission.events {
     invariant events_entered() == at
+    invariant ledger.contacts == Ledger.enter_contact.calls.size
+    invariant has_deadlines_of(ledger, mission.events[..at])
+    invariant is_history_of(history, ledger) and history.size == ledger.contacts + 1
+    invariant every number: Size {
+      every block: Block {
+        was_acknowledged_by(block, number)
+          == history[min(number, history.size - 1)].is_delivered(block)
+      }
+    }
 
+    invariant every block: Block {
+      ledger.is_delivered(block) == history[history.size - 1].is_delivered(block)
+    }
+
+    spec was = ledger
     match event {
       :observe(observation) => record(edit recorder, edit ledger, observation)
       :contact(contact) => playbacks.push(match version {
@@ -86,8 +124,13 @@ pub fn run(mission: Mission, version: Version) -> Outcome {
         :replacement => new_contact(edit recorder, edit ledger, contact)
       })
     }
+
+    proof deadlines_go_on(mission.events, at, was, ledger)
+    proof history_goes_on(history, was, ledger, event)
+    spec history = if event is :contact(_) { history + [ledger] } else { history }
   }
 
+  proof on_time_by_history(history, ledger)
   _ = audited_contents(recorder, ledger)
   Outcome { ledger, playbacks }
 }
@@ -98,6 +141,29 @@ spec fn events_entered() -> Int {
 
 spec fn was_acknowledged(block: Block) -> Bool {
   any Ledger.enter_contact(_, contact, sent) returned _ { is_acknowledged(contact, sent, block) }
+}
+
+// `known` is the ledger as the call left it, so its count of contacts is that contact's number.
+spec fn was_acknowledged_by(block: Block, last_contact: Int) -> Bool {
+  any Ledger.enter_contact(known, contact, sent) returned _ {
+    known.contacts <= last_contact and is_acknowledged(contact, sent, block)
+  }
+}
+
+spec fn has_deadlines_of(ledger: Ledger, events: [Event]) -> Bool {
+  opaque
+  accounts = ledger.accounts
+  ledger.contacts == events.count(event => event is :contact(_))
+    and accounts.size == events.count(event => event is :observe(_))
+    and every at, event in events {
+      if event is :observe(observation) {
+        accounts.get(events[..at].count(earlier => earlier is :observe(_))) is some(account)
+          and account.is_due(
+            observation.within,
+            events[..at].count(earlier => earlier is :contact(_)),
+          )
+      }
+    }
 }
 
 spec fn adds_acknowledged(was: Ledger, now: Ledger) -> Bool {
@@ -134,6 +200,7 @@ fn audited_contents(recorder: Recorder, ledger: Ledger) -> List<Block> {
 }
 
 fn record(edit recorder: Recorder, edit ledger: Ledger, observation: Observation) {
+  claim if succeeds { adds_observation(old ledger, ledger, observation) }
   claim every block: Block {
     ledger.is_delivered(block) == (old ledger).is_delivered(block)
   }
@@ -193,6 +260,7 @@ spec fn has_left(ledger: Ledger, block: Block) -> Bool {
 fn old_contact(edit recorder: Recorder, edit ledger: Ledger, contact: Contact) -> Playback {
   claim if succeeds { is_playback_of(result, contact) }
   claim if succeeds { adds_acknowledged(old ledger, ledger) }
+  claim if succeeds { adds_contact(old ledger, ledger) }
 
   // The C model is audited and given the whole capacity. The ledger is given what it sends, and
   // it's told of just the acknowledgments that the ledger entered.
@@ -220,6 +288,7 @@ fn old_contact(edit recorder: Recorder, edit ledger: Ledger, contact: Contact) -
 fn new_contact(edit recorder: Recorder, edit ledger: Ledger, contact: Contact) -> Playback {
   claim if succeeds { is_playback_of(result, contact) and result.repeated == 0 }
   claim if succeeds { adds_acknowledged(old ledger, ledger) }
+  claim if succeeds { adds_contact(old ledger, ledger) }
 
   // The planner is given audited contents and the whole capacity, and the ledger is given its
   // choice.

@@ -1,0 +1,101 @@
+// Why the contact numbers in a run's accounts are right. `history` has the ledger as it began, and
+// as it was at the end of each contact.
+part of replay
+
+spec fn is_history_of(history: [Ledger], ledger: Ledger) -> Bool {
+  opaque
+  history.size == ledger.contacts + 1
+    and can_name_every_block(ledger)
+    and every contact, past in history {
+      keeps_accounts(past.accounts, ledger.accounts) and every number, account in ledger.accounts {
+        (account.home_at is some(home_at) and home_at <= contact)
+          == (number < past.accounts.size and past.accounts[number].home_at is not none)
+      }
+    }
+}
+
+spec fn can_name_every_block(ledger: Ledger) -> Bool {
+  every number, account in ledger.accounts {
+    number <= u32.max_value() and 1 <= account.blocks.size <= u32.max_value()
+  }
+}
+
+spec fn adds_observation(was: Ledger, now: Ledger, observation: Observation) -> Bool {
+  opaque
+  now.contacts == was.contacts
+    and was.accounts.size <= u32.max_value()
+    and now.accounts.size == was.accounts.size + 1
+    and keeps_accounts(was.accounts, now.accounts)
+    and every number, account in was.accounts { now.accounts[number].home_at == account.home_at }
+    and now.accounts.last() is some(opened)
+    and opened.blocks.size == observation.size
+    and opened.is_due(observation.within, was.contacts)
+    and opened.home_at is none
+}
+
+spec fn adds_contact(was: Ledger, now: Ledger) -> Bool {
+  opaque
+  now.contacts == was.contacts + 1
+    and keeps_accounts(was.accounts, now.accounts)
+    and dates_arrivals(was.accounts, now.accounts, now.contacts)
+}
+
+spec fn adds_event(was: Ledger, now: Ledger, event: Event) -> Bool {
+  match event {
+    :observe(observation) => adds_observation(was, now, observation)
+    :contact(_) => adds_contact(was, now)
+  }
+}
+
+proof fn history_goes_on(history: [Ledger], was: Ledger, now: Ledger, event: Event) {
+  require is_history_of(history, was) and adds_event(was, now, event)
+  claim is_history_of(if event is :contact(_) { history + [now] } else { history }, now)
+}
+
+proof fn deadlines_go_on(events: [Event], at: Int, was: Ledger, now: Ledger) {
+  require 0 <= at < events.size
+    and has_deadlines_of(was, events[..at])
+    and adds_event(was, now, events[at])
+  claim has_deadlines_of(now, events[..at + 1])
+
+  prove every i in 0..=at { events[..at + 1][..i] == events[..at][..i] }
+}
+
+proof fn on_time_by_history(history: [Ledger], ledger: Ledger) {
+  require is_history_of(history, ledger) and history.size > 0
+  claim every number, account in ledger.accounts {
+    timing.is_on_time(account)
+      == (account.due is some(due) and every block: Block {
+        if block.observation == number and block.index < account.blocks.size {
+          history[min(due, history.size - 1)].is_delivered(block)
+        }
+      })
+  } by {
+    if account.due is some(due) {
+      home_by_history(history, ledger, number, min(due, history.size - 1))
+    }
+  }
+}
+
+proof fn home_by_history(history: [Ledger], ledger: Ledger, number: Int, contact: Int) {
+  require is_history_of(history, ledger)
+    and 0 <= number < ledger.accounts.size
+    and 0 <= contact < history.size
+
+  spec account = ledger.accounts[number]
+  claim history.size == ledger.contacts + 1
+  claim (account.home_at is some(home_at) and home_at <= contact) == every block: Block {
+    if block.observation == number and block.index < account.blocks.size {
+      history[contact].is_delivered(block)
+    }
+  }
+
+  past = history[contact]
+  if number < past.accounts.size {
+    prove every index, state in past.accounts[number].blocks {
+      state.is_delivered == past.is_delivered(Block { observation: u32(number), index: u32(index) })
+    }
+  } else {
+    prove not past.is_delivered(Block { observation: u32(number), index: 0 })
+  }
+}
