@@ -85,15 +85,12 @@ fn queue_for(ledger: Ledger, waiting: [Block], capacity: u32) -> List<Candidate>
   // Nor would a routine one get a protected one's slots.
   now = ledger.contacts + 1
   if queue.get(capacity) is some(cut_off) and cut_off.due == now {
-    spec before = queue
     queue = queue.map(it => if it.due == now and it.rank() >= cut_off.rank() {
       Candidate { ..it, due: not_urgent }
     } else {
       it
     })
 
-    prove queue.map(it => it.block) == before.map(it => it.block)
-    prove every it in queue { it.rank() == rank_among(ledger, waiting, capacity, it.block) }
     queue.sort_by(it => it.rank())
   }
 

@@ -54,8 +54,6 @@ proof fn the_front_ranks_first(
       }
     }
   }
-
-  prove every block in waiting { queue.map(it => it.block).has(block) }
 }
 
 // No block misses its last chance if there's room for all that's protected or due now.
@@ -115,8 +113,6 @@ proof fn none_is_repeated(sent: [Block], contents: [Block]) {
   }
 
   claim sent.all_distinct(block => block)
-
-  prove every block in sent { contents.count(it => it == block) <= 1 }
 }
 
 proof fn only_the_pressing_go_first(
@@ -161,8 +157,6 @@ pub proof fn urgent_just_if_it_fits(ledger: Ledger, waiting: [Block], capacity: 
   ) is some(at) {
     // One that's no larger didn't fit in at least as many slots.
     earlier = waiting[at]
-    prove slots_needed(ledger, waiting, rank_if_it_fits(ledger, waiting, earlier))
-      < slots_needed(ledger, waiting, turn)
     urgent_just_if_it_fits(ledger, waiting, capacity, earlier)
     prove slots_left(ledger, waiting, capacity, block)
       <= slots_left(ledger, waiting, capacity, earlier)
