@@ -1,8 +1,9 @@
 # What's Still on Board
 
 `onboard` runs one mission on two versions of a satellite's recorder, and names each observation that
-only one of them gets home. Both record through mission control's older C model, in legacy/. The old
-version also leaves playback and erasing to that model, and the new one decides them in Stet.
+only one of them gets home, or gets home on time. Both record through mission control's older C model,
+in legacy/. The old version also leaves playback and erasing to that model, and the new one decides
+them in Stet.
 
 ## Running it
 Building needs a C compiler. Keep the folder main.foreign beside the program.
@@ -38,8 +39,9 @@ blocks sent                   40   40
   already delivered           13    0
 ```
 
-`--observations` adds what became of every observation's blocks, and `--contacts` adds what each
-version sent in every contact. With no file, the mission is read from standard input:
+`--observations` adds what became of every observation's blocks, `--contacts` adds what each version
+sent in every contact, and `--timing` adds every observation's due contact and standings (see
+Deadlines). With no file, the mission is read from standard input:
 
     printf 'area a 4\nobserve x a 4\ncontact north 4 lose 1\ncontact south 2\n' | tmp/main --contacts
 
@@ -54,6 +56,7 @@ Each line is one of these, and they happen in order. A word that starts with `#`
 |-|-|
 | `area NAME BLOCKS` | A circular storage area of that size. |
 | `observe NAME AREA BLOCKS` | An observation is recorded there. Add `protected` to protect it. |
+| `observe NAME AREA BLOCKS within 3` | It's due at the third contact after this line. `protected` may come before or after `within 3`. |
 | `contact NAME CAPACITY` | A ground contact, with that many slots. Each slot carries one block. |
 | `contact NAME CAPACITY lose 1 4-6` | The acknowledgments for slots 1, 4, 5 and 6 are lost. |
 | `contact NAME CAPACITY missed` | The satellite transmits, but nothing is acknowledged. |
@@ -64,12 +67,43 @@ overwrites its oldest block. If that block is protected, the new one is lost for
 
 | | Old | New |
 |-|-|-|
-| Sends | The areas in the order they're declared, each from its oldest block. | Protected observations first. Then those that have lost no block, then those with the fewest blocks left to send, then the oldest. |
+| Sends | The areas in the order they're declared, each from its oldest block. | Protected observations first, and within each kind the urgent ones (see Deadlines). Then those that have lost no block, then those with the fewest blocks left to send, then the oldest. |
 | Resends | Everything from an area's first lost acknowledgment onward. | Only unacknowledged blocks. |
 | Erases | Each area up to its first lost acknowledgment. | Every acknowledged block, at once. |
 
 The new version doesn't always win. Above, it keeps putting off the large `coastline` for smaller
 observations, until part of it is overwritten.
+
+## Deadlines
+Contacts are numbered from 1, including missed ones and those of capacity 0. An observation with
+`within N` is *due* at the Nth contact after its line, even if the mission ends sooner. N runs from 1
+to 4,294,967,295.
+
+The old version ignores deadlines. The new one sends each kind's *urgent* observations first: earliest
+due, then fewest blocks left, then oldest. An observation with a deadline is urgent unless it has lost
+a block, or its due contact is past, or this is its due contact and its waiting blocks won't all fit in
+the slots left when its turn comes.
+
+When the mission ends, each observation has one *standing* in each version:
+
+| | With a deadline | Without |
+|-|-|-|
+| Home | `on time at contact 3 (polar)` or `late at contact 3 (polar)` | `home at contact 3 (polar)` |
+| Has lost a block | `lost` | `lost` |
+| Otherwise | `overdue` if its due contact has happened, else `not yet due` | `waiting` |
+
+That contact is the first by whose end every block had been acknowledged. If any observation has a
+deadline, the totals count those by their standing, and two more sections come before them:
+
+    printf 'area a 9\nobserve survey a 3\nobserve flood a 5 within 1\ncontact north 5\ncontact south 5\n' | tmp/main
+
+```text
+Only the new version is on time:
+observation  kind     due  in the old version
+flood        routine    1  late at contact 2 (south)
+
+Only the old version is on time: nothing
+```
 
 ## What's proved, checked and tested
 The proofs stop at the C model, at the mission's text and at the report's text. They hold whatever the
@@ -84,7 +118,11 @@ C model answers, but they're about runs that finish, so they don't show that one
   overwriting a protected block or erasing any block before delivery, and sending over the capacity.
 - For each observation and in total, every recorded block is counted once, under its own heading.
 - The audit passes exactly when the C model lists the blocks that the ledger has on board, once each.
-- The observations picked as home in only one version are exactly those, and each is picked once.
+- The observations picked as home, or as on time, in only one version are exactly those, and each is
+  picked once, in the mission's order.
+- Each observation has the standing that the table above gives it, and the five counts of standings
+  add up to the observations with a deadline.
+- An observation's home contact is the one that delivered its last block, and a resend doesn't move it.
 
 **Proved** of a run, from the mission as it was read to the outcomes that the report is given:
 - Both versions run the same mission, and their outcomes aren't swapped. If either is stopped,
@@ -94,6 +132,8 @@ C model answers, but they're about runs that finish, so they don't show that one
 - The C model is given the mission's areas, and each observation in its turn, for an area that exists.
   The ledger is given what the model says that it stored and overwrote, and what each version sends.
 - A block ends up delivered just if one of the mission's contacts carried it in an acknowledged slot.
+- Each observation is due at the contact that its line says. It's on time just if all its blocks were
+  carried in acknowledged slots of that contact or earlier ones.
 - Each contact keeps to its own capacity, and its count of acknowledgments follows its own losses.
 - The C model is audited before either version chooses what to send, and again at the end.
 
@@ -101,7 +141,9 @@ C model answers, but they're about runs that finish, so they don't show that one
 - It chooses from the ledger so far, the audited list of what's on board and the contact's capacity.
 - It sends only waiting blocks, none twice in a contact, and never more than the capacity.
 - It leaves no slot empty while a block waits, and sends no routine block while leaving a protected one.
-- It picks and orders observations' blocks just as the table above says.
+- It picks and orders observations' blocks just as the table of versions and the rule for urgency say.
+- If a contact has room for every waiting block that's protected or due then, it sends all that's due
+  then, apart from observations that have lost a block.
 - It erases only delivered blocks, and each in the contact that delivers it.
 
 **Checked on every run,** by those refusals and audits, since nothing is proved about C: no protected
@@ -114,16 +156,18 @@ either version breaks one of these, there's no report. The audit takes the C mod
   the old version's choices, and that it passes the checks above.
 - Reading a mission, and the report's text and figures, apart from the counts and picks above.
 - That the new version sends each observation's own blocks oldest first.
+- That deadlines change nothing that the old version does. Missions are run with and without them.
 - That neither version sees what's coming. Missions are cut short after each line, and each contact's
   losses are changed, and what was sent up to there has to stay the same.
 
-The whole report, with both options, is compared with a plain model's on generated missions. Those have
-any number of areas, declared anywhere, sizes and capacities up to 300, and overlapping ranges of lost
-slots. That comparison ignores spacing, so the columns are checked only on the sample mission.
+The whole report, with every option, is compared with a plain model's on generated missions, with and
+without their deadlines. Those have any number of areas, declared anywhere, sizes, capacities and
+deadlines up to 300, and overlapping ranges of lost slots. That comparison ignores spacing, so the
+columns are checked only on the sample mission and six small ones.
 
 ## Size
 At each contact, all that's on board is audited, and the new version ranks it. A mission of 5 million
-blocks and 5,000 contacts, with 40,000 blocks on board, takes about 10 seconds and 50 MB. Memory grows
+blocks and 5,000 contacts, with 40,000 blocks on board, takes about 12 seconds and 65 MB. Memory grows
 by 2 bytes for each block recorded, even one that's lost at once. So the largest observation, in a
 small area, takes about 80 seconds and 9 GB, and slow/largest_observation.sh runs it. Nothing limits
 a mission's total, so one that outgrows memory is ended by the runtime or the system, with no report.
