@@ -102,16 +102,6 @@ pub fn run(mission: Mission, version: Version) -> Outcome {
   spec var history: [Ledger] = [ledger]
   for at, event in mission.events {
     invariant events_entered() == at
-
-    // Without this, the first claim needs the longer search.
-    invariant are_accounts_of(
-      ledger.accounts,
-      mission.events[..at].filter_map(earlier => if earlier is :observe(observation) {
-        observation
-      } else {
-        none
-      }),
-    )
     invariant ledger.contacts == Ledger.enter_contact.calls.size
     invariant has_deadlines_of(ledger, mission.events[..at])
     invariant is_history_of(history, ledger) and history.size == ledger.contacts + 1
