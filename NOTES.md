@@ -1,7 +1,19 @@
 # Notes
 
 ## Open questions
-None.
+- What should a resize do when one of the oldest blocks is protected and not yet delivered? The ticket
+  has the oldest overwritten, and rule 2 forbids that, so rule 2 is kept. The resize passes over such
+  blocks, and overwrites the oldest of the others instead. If such blocks alone exceed the new size,
+  they all stay, so the area holds more than its size for a while, and the report doesn't point that
+  out. Here both versions lose `survey`, and get all of `fault` home:
+
+      area a 5
+      observe fault a 3 protected
+      observe survey a 2
+      resize a 2
+      contact north 9
+
+  The owner may prefer such a mission to be stopped, since a failed bank can't hold anything.
 
 ## Rules that must always hold
 They bind both versions. The old one wastes contacts and storage, but it breaks no rule.
@@ -10,8 +22,8 @@ They bind both versions. The old one wastes contacts and storage, but it breaks 
 2. A protected block is never overwritten before it's delivered, and no block is erased before then.
 3. No contact carries more blocks than its capacity.
 4. Every recorded block is delivered, still waiting or lost, and only one of those.
-5. Both versions face the same observations and lost acknowledgments, and neither sees them coming.
-   A deadline tells nothing of later contacts' capacities, whether they happen, or any lost
+5. Both versions face the same observations, resizes and lost acknowledgments, and neither sees them
+   coming. A deadline tells nothing of later contacts' capacities, whether they happen, or any lost
    acknowledgments.
 6. The report names every observation that only one version gets home, and names no other as such.
 7. An observation is reported on time exactly when all its blocks were acknowledged by the end of its
@@ -20,6 +32,7 @@ They bind both versions. The old one wastes contacts and storage, but it breaks 
    those.
 9. Deadlines change nothing that the old version does. A mission without them gets a report with
    nothing about timing, unless `--timing` asks for its table.
+10. A resize changes no other area, and loses nothing if what the area holds fits in the new size.
 
 ## Other rules
 - Recording may turn away a protected observation. When an area is full and its oldest block is
@@ -49,9 +62,13 @@ They bind both versions. The old one wastes contacts and storage, but it breaks 
 - Acknowledgments arrive when a contact ends, so nothing is resent within the same contact.
 - Erasing from the middle of an area closes the gap, so the room can be used at once.
 - Overwriting a block that has been delivered loses nothing.
+- A resize overwrites a protected block that has been delivered, which the old version may still hold,
+  in its turn like any other.
+- An area that a resize leaves over its size refuses new blocks ("no room") until erasing, or another
+  resize, makes room within its size.
 - An observation may be larger than its area. It then loses blocks as it's recorded.
-- An area is declared before it's used. Areas and observations have unique names, but contacts may
-  share one.
+- An area is declared before it's used or resized. Areas and observations have unique names, but
+  contacts may share one.
 - A name can't have a control character or a direction mark, since the report couldn't show it.
   Names are compared byte by byte, so two that only look alike are different.
 - Sizes run from 1, and capacities from 0, to 4,294,967,295, since the C model counts in 32 bits.
