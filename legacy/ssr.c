@@ -11,6 +11,7 @@ struct cell {
 struct area {
   struct cell *cells;
   uint32_t size;
+  uint32_t cell_count; /* This is the size, unless a resize had to keep more blocks than that. */
   uint32_t read;
   uint32_t write;
   uint32_t used; /* The two positions are equal both when the area is empty and when it's full. */
@@ -23,7 +24,7 @@ struct ssr {
 };
 
 static uint32_t advance(const struct area *area, uint32_t position, uint32_t steps) {
-  return (uint32_t)(((uint64_t)position + steps) % area->size);
+  return (uint32_t)(((uint64_t)position + steps) % area->cell_count);
 }
 
 /* Returns the cell that's `offset` places past the read position. */
@@ -45,7 +46,7 @@ struct ssr *ssr_open(const uint32_t *area_sizes, size_t area_count) {
   ssr->area_count = area_count;
   for (size_t i = 0; i < area_count; i++) {
     assert(area_sizes[i] >= 1);
-    ssr->areas[i].size = area_sizes[i];
+    ssr->areas[i].size = ssr->areas[i].cell_count = area_sizes[i];
     ssr->areas[i].cells = calloc(area_sizes[i], sizeof(struct cell));
     if (!ssr->areas[i].cells) {
       ssr_close(ssr);
@@ -67,8 +68,8 @@ enum ssr_outcome ssr_record(struct ssr *ssr, size_t area_number, struct ssr_bloc
   struct area *area = &ssr->areas[area_number];
   enum ssr_outcome outcome = SSR_STORED;
 
-  if (area->used == area->size) {
-    if (area->cells[area->read].is_protected) return SSR_REFUSED;
+  if (area->used >= area->size) {
+    if (area->used > area->size || area->cells[area->read].is_protected) return SSR_REFUSED;
     *overwritten = release_oldest(area);
     outcome = SSR_OVERWROTE;
   }
@@ -85,13 +86,24 @@ size_t ssr_count(const struct ssr *ssr) {
   return count;
 }
 
-void ssr_list(const struct ssr *ssr, ssr_visitor *visit, void *context) {
-  for (size_t i = 0; i < ssr->area_count; i++) {
-    const struct area *area = &ssr->areas[i];
-    for (uint32_t offset = 0; offset < area->used; offset++) {
-      visit(context, cell_at(area, offset)->block);
-    }
+uint32_t ssr_count_area(const struct ssr *ssr, size_t area_number) {
+  assert(area_number < ssr->area_count);
+  return ssr->areas[area_number].used;
+}
+
+static void list_area(const struct area *area, ssr_visitor *visit, void *context) {
+  for (uint32_t offset = 0; offset < area->used; offset++) {
+    visit(context, cell_at(area, offset)->block);
   }
+}
+
+void ssr_list(const struct ssr *ssr, ssr_visitor *visit, void *context) {
+  for (size_t i = 0; i < ssr->area_count; i++) list_area(&ssr->areas[i], visit, context);
+}
+
+void ssr_list_area(const struct ssr *ssr, size_t area_number, ssr_visitor *visit, void *context) {
+  assert(area_number < ssr->area_count);
+  list_area(&ssr->areas[area_number], visit, context);
 }
 
 static int compare_blocks(const void *left, const void *right) {
@@ -117,6 +129,34 @@ void ssr_erase(struct ssr *ssr, struct ssr_block *blocks, size_t count) {
     area->used = kept;
     area->write = advance(area, area->read, kept);
   }
+}
+
+bool ssr_resize(struct ssr *ssr, size_t area_number, uint32_t size,
+                const struct ssr_block *overwritten, size_t count) {
+  assert(area_number < ssr->area_count);
+  struct area *area = &ssr->areas[area_number];
+  assert(size >= 1 && count <= area->used);
+
+  uint32_t used = area->used - (uint32_t)count;
+  struct area resized = {.size = size, .cell_count = used > size ? used : size};
+  resized.cells = malloc(resized.cell_count * sizeof(struct cell));
+  if (!resized.cells) return false;
+
+  size_t next = 0;
+  for (uint32_t offset = 0; offset < area->used; offset++) {
+    const struct cell *cell = cell_at(area, offset);
+    if (next < count && compare_blocks(&cell->block, &overwritten[next]) == 0) {
+      next++;
+    } else {
+      assert(resized.used < used);
+      resized.cells[resized.used++] = *cell;
+    }
+  }
+
+  resized.write = advance(&resized, 0, used);
+  free(area->cells);
+  *area = resized;
+  return true;
 }
 
 void ssr_play_back(struct ssr *ssr, uint32_t capacity, ssr_visitor *send, void *context) {

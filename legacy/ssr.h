@@ -30,7 +30,8 @@ void ssr_close(struct ssr *ssr);
 
 /*
  * Stores a block at an area's write position. In a full area it replaces the oldest block, which is
- * copied to *overwritten. But if the oldest block is protected, the new one is refused.
+ * copied to *overwritten. But if the oldest block is protected, the new one is refused. So it is
+ * in an area that holds more than its size, as one may after ssr_resize.
  */
 enum ssr_outcome ssr_record(struct ssr *ssr, size_t area_number, struct ssr_block block,
                             bool is_protected, struct ssr_block *overwritten);
@@ -41,11 +42,24 @@ size_t ssr_count(const struct ssr *ssr);
 /* Reports every stored block, an area at a time and oldest first. */
 void ssr_list(const struct ssr *ssr, ssr_visitor *visit, void *context);
 
+/* These do the same for one area. */
+uint32_t ssr_count_area(const struct ssr *ssr, size_t area_number);
+void ssr_list_area(const struct ssr *ssr, size_t area_number, ssr_visitor *visit, void *context);
+
 /*
  * Erases the listed blocks, wherever they are and even if they're protected. Later blocks move up
  * to close the gaps, and the write position moves back with them. This reorders `blocks`.
  */
 void ssr_erase(struct ssr *ssr, struct ssr_block *blocks, size_t count);
+
+/*
+ * Gives an area a new size, of at least 1, and drops the `overwritten` blocks, which have to be some
+ * of its own, oldest first. The caller picks them, since the model doesn't know what has been
+ * delivered. The others stay in order, even if they don't fit. Returns false, and changes nothing,
+ * if there isn't enough memory.
+ */
+bool ssr_resize(struct ssr *ssr, size_t area_number, uint32_t size,
+                const struct ssr_block *overwritten, size_t count);
 
 /*
  * The old playback decision. Sends up to `capacity` blocks, taking the areas in order, and each

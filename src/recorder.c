@@ -52,13 +52,30 @@ static BlockList recorder_Recorder_contents(Recorder *self) {
   return (BlockList){.data = blocks, .size = count};
 }
 
-static void recorder_Recorder_erase(Recorder *self, BlockList blocks) {
+static BlockList recorder_Recorder_area_contents(Recorder *self, int64_t area) {
+  size_t count = ssr_count_area(model(self), area);
+  Block *blocks = stet_allocate(count * sizeof *blocks), *next = blocks;
+  ssr_list_area(model(self), area, write_next, &next);
+  return (BlockList){.data = blocks, .size = count};
+}
+
+static struct ssr_block *labels_of(BlockList blocks) {
   struct ssr_block *labels = stet_allocate(blocks.size * sizeof *labels);
   for (size_t i = 0; i < blocks.size; i++) {
     labels[i] = (struct ssr_block){blocks.data[i].observation, blocks.data[i].index};
   }
 
-  ssr_erase(model(self), labels, blocks.size);
+  return labels;
+}
+
+static void recorder_Recorder_erase(Recorder *self, BlockList blocks) {
+  ssr_erase(model(self), labels_of(blocks), blocks.size);
+}
+
+static StetOutcome recorder_Recorder_resize(Recorder *self, int64_t area, uint32_t size,
+                                            BlockList overwritten, StetOutcome ok(void)) {
+  bool fits = ssr_resize(model(self), area, size, labels_of(overwritten), overwritten.size);
+  return fits ? ok() : fail_with_OutOfMemory((OutOfMemory){0});
 }
 
 static BlockList recorder_Recorder_play_back(Recorder *self, uint32_t capacity) {

@@ -33,7 +33,9 @@ pub port Recorders {
   ) -> Recording
 
   Recorder.contents(self) readonly -> List<Block>
+  Recorder.area_contents(self, area: Size) readonly -> List<Block>
   Recorder.erase(edit self, blocks: [Block])
+  Recorder.resize(edit self, area: Size, size: Count, overwritten: [Block]) fails OutOfMemory
 
   // The old version's decisions. They return the blocks that were sent, and those that were erased.
   Recorder.play_back(edit self, capacity: u32) -> List<Block>

@@ -79,6 +79,47 @@ test "a large observation in a small area gets a short answer" {
   expect recording.stored == 1_000_000 and recording.overwritten.size == 1
 }
 
+// The first area holds 1.2 2.0 2.1, and has wrapped.
+fn wrapped_recorder() -> Recorder {
+  var recorder = loaded_recorder()
+  _ = recorder.record(0, 2, 2, false)
+  recorder
+}
+
+test "an area is listed by itself" {
+  recorder = wrapped_recorder()
+  expect recorder.area_contents(0) == blocks("1.2 2.0 2.1")
+  expect recorder.area_contents(1) == blocks("0.0 0.1 0.2")
+}
+
+test "a resized area keeps its order, and has just its new room" {
+  var recorder = wrapped_recorder()
+  room = each(0..4)
+  recorder.resize(0, Count(3 + room), [])
+  expect recorder.contents() == blocks("1.2 2.0 2.1 0.0 0.1 0.2")
+  expect recorder.record(0, 3, Count(room + 1), false).overwritten == [span(1, 2, 2)]
+}
+
+test "a resize drops the blocks that it's given, and leaves the other areas alone" {
+  var recorder = wrapped_recorder()
+  recorder.resize(0, 1, blocks("1.2 2.1"))
+  expect recorder.contents() == blocks("2.0 0.0 0.1 0.2")
+  expect recorder.record(0, 3, 1, false) == Recording { stored: 1, overwritten: [span(2, 0, 0)] }
+  expect recorder.record(1, 4, 1, false) == Recording { stored: 0, overwritten: [] }
+}
+
+test "an area that's left over its size refuses blocks until there's room within it" {
+  var recorder = loaded_recorder()
+  recorder.resize(1, 1, [])
+  for block in blocks("0.1 0.0 0.2") {
+    expect recorder.record(1, 2, 1, false) == Recording { stored: 0, overwritten: [] }
+    recorder.erase([block])
+  }
+
+  expect recorder.record(1, 2, 3, false) == Recording { stored: 3, overwritten: [span(2, 0, 1)] }
+  expect recorder.area_contents(1) == blocks("2.2")
+}
+
 type Call = record(size: u16, is_protected: Bool) | erase(place: u8)
 
 test "a recording's answer is bounded by what was on board" (area_size: u8, calls: List<Call>) {
