@@ -10,7 +10,7 @@ pub data Mission { areas: List<Area> = [], events: List<Event> = [] }
 
 pub data Area { name: Name, size: Count }
 
-pub type Event = observe(Observation) | contact(Contact)
+pub type Event = observe(Observation) | contact(Contact) | resize(Resize)
 
 // `area` is a position in the mission's areas. With a deadline, it's due `within` that many
 // contacts.
@@ -29,6 +29,9 @@ pub data Block { observation: u32, index: u32 }
 pub data Contact { name: Name, capacity: u32, is_missed: Bool = false, lost: List<Slots> = [] }
 
 pub data Slots { first: Count, last: Count } where first <= last
+
+// From here on, the area at this position in the mission's areas has this size.
+pub data Resize { area: Size, size: Count }
 
 pub fn Mission.observations(self) -> List<Observation> {
   claim result.size == @events.count(event => event is :observe(_))
@@ -59,7 +62,11 @@ pub fn Mission.has_deadlines(self) -> Bool {
 // The C model stops the program if it's given an area that it doesn't have.
 pub spec fn Mission.has_its_areas(self) -> Bool {
   every event in @events {
-    if event is :observe(observation) { observation.area < @areas.size }
+    match event {
+      :observe(observation) => observation.area < @areas.size
+      :resize(resize) => resize.area < @areas.size
+      :contact(_) => true
+    }
   }
 }
 

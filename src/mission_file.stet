@@ -1,5 +1,5 @@
 // Reads a mission from its text. README.md describes the format.
-import ./mission { Area, Contact, Count, Mission, Name, Observation, Slots }
+import ./mission { Area, Contact, Count, Mission, Name, Observation, Resize, Slots }
 
 pub data Mistake { line_number: Int, message: Text }
 
@@ -44,7 +44,10 @@ fn Reader.read_line(edit self, line: [u8]) {
     "area" => @read_area(operands)
     "observe" => @read_observation(operands)
     "contact" => @mission.events.push(:contact(parse_contact(operands)))
-    else => fail BadLine { message: "expected area, observe or contact, but found {words[0]}" }
+    "resize" => @read_resize(operands)
+    else => fail BadLine {
+      message: "expected area, observe, contact or resize, but found {words[0]}",
+    }
   }
 }
 
@@ -77,12 +80,9 @@ fn Reader.read_observation(edit self, words: [Str]) {
     fail BadLine { message: "there's already an observation named {name}" }
   }
 
-  area = @area_positions.get(words[1])
-    else fail BadLine { message: "no area named {words[1]} comes before this line" }
-
   observation = Observation {
     name,
-    area,
+    area: @area_named(words[1]),
     size: parse_count(words[2]),
     is_protected,
     within: deadline.map(word => parse_count(word)),
@@ -90,6 +90,16 @@ fn Reader.read_observation(edit self, words: [Str]) {
 
   @observation_names.add(name)
   @mission.events.push(:observe(observation))
+}
+
+fn Reader.read_resize(edit self, words: [Str]) {
+  [area, size] = words else fail BadLine { message: "expected: resize AREA BLOCKS" }
+  @mission.events.push(:resize(Resize { area: @area_named(area), size: parse_count(size) }))
+}
+
+fn Reader.area_named(self, name: Str) -> Size {
+  @area_positions.get(name)
+    else fail BadLine { message: "no area named {name} comes before this line" }
 }
 
 fn parse_contact(words: [Str]) -> Contact {

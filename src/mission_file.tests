@@ -10,6 +10,8 @@ const sample = """
   contact north 0
   contact south 5 missed
   contact north 9 lose 7-9 2
+  resize health 4294967295
+  resize science 1
   """
 
 test "every kind of line is read" {
@@ -22,6 +24,8 @@ test "every kind of line is read" {
       :contact(Contact { name: "north", capacity: 0 }),
       :contact(Contact { name: "south", capacity: 5, is_missed: true }),
       :contact(Contact { name: "north", capacity: 9, lost }),
+      :resize(Resize { area: 1, size: 4294967295 }),
+      :resize(Resize { area: 0, size: 1 }),
     ],
   }
 }
@@ -78,8 +82,9 @@ fn expect_mistake(line: [u8], message: Str) {
 
 test "a line of the wrong shape is refused" {
   expect_mistake([0xff], "the line isn't UTF-8")
-  expect_mistake("pass x 1", "expected area, observe or contact, but found pass")
+  expect_mistake("pass x 1", "expected area, observe, contact or resize, but found pass")
   expect_mistake(each("area", "area b", "area b 1 2"), "expected: area NAME BLOCKS")
+  expect_mistake(each("resize", "resize a", "resize a 1 2"), "expected: resize AREA BLOCKS")
   expect_mistake(
     each("observe x a", "observe x a 1 protect", "observe x a 1 protected now"),
     "expected: observe NAME AREA BLOCKS [protected] [within N]",
@@ -112,6 +117,7 @@ test "a name that's repeated or unknown is refused" {
   expect_mistake("area a 1", "there's already an area named a")
   expect_mistake("observe first a 1", "there's already an observation named first")
   expect_mistake("observe x b 1\narea b 1", "no area named b comes before this line")
+  expect_mistake("resize b 1\narea b 1", "no area named b comes before this line")
 }
 
 test "a name that the report couldn't show is refused" {
@@ -131,7 +137,7 @@ test "a name that the report couldn't show is refused" {
 test "a size or a deadline out of range is refused" {
   size = each("0", "-1", "1.5", "4294967296", "99999999999999999999")
   expect_mistake(
-    each("area b {size}", "observe x a {size}", "observe x a 1 within {size}"),
+    each("area b {size}", "resize a {size}", "observe x a {size}", "observe x a 1 within {size}"),
     "expected a number from 1 to 4294967295, but found {size}",
   )
 }

@@ -2,9 +2,10 @@
 part replay_proof
 
 import ./ledger { Account, Ledger, State, dates_arrivals, is_acknowledged, keeps_accounts }
-import ./mission { Block, Contact, Event, Mission, Observation }
+import ./mission { Block, Contact, Event, Mission, Observation, Resize }
 import ./planner
 import ./recorder { Recorder, Span }
+import ./resizing
 import ./timing
 
 // Both versions record through the C model. They differ only in what they do during a contact.
@@ -123,6 +124,7 @@ pub fn run(mission: Mission, version: Version) -> Outcome {
         :legacy => old_contact(edit recorder, edit ledger, contact)
         :replacement => new_contact(edit recorder, edit ledger, contact)
       })
+      :resize(resize) => resize_area(edit recorder, edit ledger, resize)
     }
 
     proof deadlines_go_on(mission.events, at, was, ledger)
@@ -255,6 +257,13 @@ fn enter_overwrites(edit ledger: Ledger, span: Span) {
 
 spec fn has_left(ledger: Ledger, block: Block) -> Bool {
   ledger.state(block) is some(:erased | :overwritten)
+}
+
+fn resize_area(edit recorder: Recorder, edit ledger: Ledger, resize: Resize) {
+  held = recorder.area_contents(resize.area)
+  overwritten = resizing.blocks_to_overwrite(ledger, held, resize.size)
+  recorder.resize(resize.area, resize.size, overwritten)
+  for block in overwritten { ledger.enter_overwrite(block) }
 }
 
 fn old_contact(edit recorder: Recorder, edit ledger: Ledger, contact: Contact) -> Playback {

@@ -40,10 +40,19 @@ spec fn adds_contact(was: Ledger, now: Ledger) -> Bool {
     and dates_arrivals(was.accounts, now.accounts, now.contacts)
 }
 
+spec fn adds_nothing(was: Ledger, now: Ledger) -> Bool {
+  opaque
+  now.contacts == was.contacts
+    and now.accounts.size == was.accounts.size
+    and keeps_accounts(was.accounts, now.accounts)
+    and every number, account in was.accounts { now.accounts[number].home_at == account.home_at }
+}
+
 spec fn adds_event(was: Ledger, now: Ledger, event: Event) -> Bool {
   match event {
     :observe(observation) => adds_observation(was, now, observation)
     :contact(_) => adds_contact(was, now)
+    :resize(_) => adds_nothing(was, now)
   }
 }
 
