@@ -88,9 +88,9 @@ test "a new size that doesn't fit in memory stops the run in the same way" {
   }
 }
 
-// Tries the mission as it's given, and without its deadlines.
+// Tries the mission as it's given, without its deadlines, and without its resizes.
 fn expect_model_report(given: [Step]) {
-  steps = each(copy given, model.without_deadlines(given))
+  steps = each(copy given, model.without_deadlines(given), model.without_resizes(given))
   with_tool(() => {
     ran = run_command("--observations --contacts --timing", input: model.mission_text(steps))
     expect ran.exit_code == 0 and ran.stderr == ""

@@ -10,6 +10,7 @@ pub type Step =
   | observe(area: u8, size: Amount, is_protected: Bool, within: u32?)
   | contact(capacity: u32, lost: List<(u32, u32)>)
   | missed(capacity: u32)
+  | resize(area: u8, size: Amount)
 
 // Turns any steps into a mission that's allowed, by making them name only areas and slots that
 // exist. No size, capacity or deadline in it is above `limit`.
@@ -41,6 +42,9 @@ pub fn valid(steps: [Step], limit: Amount) -> List<Step> {
         mission.push(:contact(capacity, lost))
       }
       :missed(wanted) => mission.push(:missed(u32(wanted % (limit + 1))))
+      :resize(area, size) => if areas > 0 {
+        mission.push(:resize(u8(area % areas), Amount(1 + (size - 1) % limit)))
+      }
     }
   }
 
@@ -54,7 +58,7 @@ pub fn busy_mission(seed: Int, length: Size, limit: Amount) -> List<Step> {
   var steps: List<Step> = [:area(Amount(1 + rng.below(limit))), :area(limit)]
   for _ in 0..length {
     capacity = rng.below(limit + 1)
-    steps.push(match rng.below(50) {
+    steps.push(match rng.below(56) {
       0 => Step.area(Amount(1 + rng.below(limit)))
       1..=5 => Step.missed(u32(capacity))
       6..=25 => Step.contact(
@@ -64,6 +68,7 @@ pub fn busy_mission(seed: Int, length: Size, limit: Amount) -> List<Step> {
           (u32(first), u32(first + rng.below(2) * rng.below(limit / 3 + 1)))
         }),
       )
+      50..=55 => Step.resize(u8(rng.below(256)), Amount(1 + rng.below(limit)))
       else => Step.observe(
         u8(rng.below(256)),
         Amount(1 + rng.below(limit.ceil_div(2))),
@@ -81,6 +86,10 @@ pub fn without_deadlines(steps: [Step]) -> List<Step> {
     :observe(area, size, is_protected, _) => Step.observe(area, size, is_protected, none)
     else => step
   })
+}
+
+pub fn without_resizes(steps: [Step]) -> List<Step> {
+  steps.filter(step => step is not :resize(_, _))
 }
 
 // An observation's number, and a block's.
@@ -107,6 +116,11 @@ fn Model.observe(edit self, area: Int, size: Int, is_protected: Bool, within: u3
   number = @made.size
   @made.push(Made { size, is_protected, due: within.map(count => @passes.size + count) })
   for index in 0..size {
+    if @areas[area].size > @area_sizes[area] {
+      @refused.add((number, index))
+      continue
+    }
+
     if @areas[area].size == @area_sizes[area] {
       if @made[@areas[area][0].0].is_protected {
         @refused.add((number, index))
@@ -118,6 +132,16 @@ fn Model.observe(edit self, area: Int, size: Int, is_protected: Bool, within: u3
     }
 
     @areas[area].push((number, index))
+  }
+}
+
+fn Model.resize(edit self, area: Int, size: Int) {
+  @area_sizes[area] = size
+  while @areas[area].size > size {
+    at = @areas[area].find_where(label => not @made[label.0].is_protected or @delivered.has(label))
+      else return
+    oldest = @areas[area].remove(at)
+    if not @delivered.has(oldest) { @overwritten.add(oldest) }
   }
 }
 
@@ -272,6 +296,7 @@ fn played(steps: [Step], is_new: Bool) -> Model {
       :observe(area, size, is_protected, within) => model.observe(area, size, is_protected, within)
       :contact(capacity, lost) => model.contact(station(at), capacity, lost)
       :missed(capacity) => model.contact(station(at), capacity, [(1, capacity)])
+      :resize(area, size) => model.resize(area, size)
     }
   }
 
@@ -348,7 +373,7 @@ fn every_contact(models: [Model], steps: [Step]) -> Text {
   var text = "Contact capacity version sent acknowledged in order", number = 0
   for at, step in steps {
     heading = match step {
-      :area(_) | :observe(_, _, _, _) => continue
+      :area(_) | :observe(_, _, _, _) | :resize(_, _) => continue
       :contact(capacity, _) => "{station(at)} {capacity}"
       :missed(capacity) => "{station(at)} (missed) {capacity}"
     }
@@ -403,6 +428,7 @@ pub fn mission_text(steps: [Step]) -> Text {
         )
       }
       :missed(capacity) => text.add("contact {station(at)} {capacity} missed\n")
+      :resize(area, size) => text.add("resize a{area} {size}\n")
     }
   }
 

@@ -83,6 +83,76 @@ test "the old version ignores deadlines on long missions" {
   expect_deadlines_ignored(model.busy_mission(each(0..10), 150, 8))
 }
 
+fn tallies(mission: Str, version: Version) -> List<Tally> {
+  run(parse(mission), version).ledger.accounts.map(account => account.tally())
+}
+
+test "a resize keeps protected blocks that are waiting, even if they don't fit" {
+  mission = """
+    area a 5
+    observe fault a 3 protected
+    observe survey a 2
+    resize a 2
+    observe turned-away a 1 protected
+    contact north 2
+    observe later a 2
+    contact south 9
+    """
+
+  expect tallies(mission, each(Version.all)) == [
+    Tally { recorded: 3, delivered: 3, waiting: 0, overwritten: 0, refused: 0 },
+    Tally { recorded: 2, delivered: 0, waiting: 0, overwritten: 2, refused: 0 },
+    Tally { recorded: 1, delivered: 0, waiting: 0, overwritten: 0, refused: 1 },
+    Tally { recorded: 2, delivered: 1, waiting: 0, overwritten: 0, refused: 1 },
+  ]
+}
+
+// After `south`, the old version's oldest block is the second of `log`, which `north` delivered.
+test "a resize overwrites a delivered protected block before a routine one that's waiting" {
+  mission = """
+    area a 4
+    observe log a 2 protected
+    observe survey a 2
+    contact north 2 lose 1
+    contact south 1
+    resize a 2
+    """
+
+  expect tallies(mission, each(Version.all)) == [
+    Tally { recorded: 2, delivered: 2, waiting: 0, overwritten: 0, refused: 0 },
+    Tally { recorded: 2, delivered: 0, waiting: 2, overwritten: 0, refused: 0 },
+  ]
+}
+
+// Ends the mission with a resize of its first area, and compares each account before and after.
+fn expect_harmless_resize(steps: [Step], size: model.Amount, version: Version) {
+  before = run(parse(model.mission_text(steps)), version).ledger.accounts
+  mission = parse(model.mission_text(steps + [Step.resize(0, size)]))
+  after = run(mission, version).ledger.accounts
+  var held = 0, kept = 0, untouchable = 0
+  for number, observation in mission.observations() {
+    if observation.area != 0 {
+      expect after[number] == before[number]
+      continue
+    }
+
+    expect after[number].tally().delivered == before[number].tally().delivered
+    held += before[number].blocks.count(state => state.is_aboard)
+    kept += after[number].blocks.count(state => state.is_aboard)
+    if observation.is_protected {
+      expect after[number].tally() == before[number].tally()
+      untouchable += before[number].tally().waiting
+    }
+  }
+
+  if held <= size { expect after == before } else { expect kept == max(Int(size), untouchable) }
+}
+
+test "a resize costs only its own area, only what doesn't fit, and nothing protected" {
+  steps = model.busy_mission(each(0..30), 20, 8)
+  expect_harmless_resize(steps, model.Amount(each(1, 2, 4, 8)), each(Version.all))
+}
+
 const one_miss = "area a 4\nobserve first a 2 protected\nobserve second a 1\ncontact north 1 missed"
 
 test "a recorder that sends too much is caught" {
@@ -110,6 +180,14 @@ test "a recorder that keeps a block that it was told to erase is caught" {
   expect run(
     parse("area a 4\nobserve x a 2\ncontact north 1"),
     :replacement,
+  ) fails Violation.wrong_contents
+}
+
+test "a recorder that keeps a block that a resize overwrote is caught" {
+  Recorders.resize.answer_next(())
+  expect run(
+    parse("area a 4\nobserve x a 2\nresize a 1"),
+    each(Version.all),
   ) fails Violation.wrong_contents
 }
 
