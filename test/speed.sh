@@ -45,3 +45,14 @@ awk 'BEGIN {
 tr -s ' ' < report > words
 grep -qxF 'soon49999 routine 99999 late at contact 100000 (south)' words
 grep -qxF ' on time 0 50000' words
+
+# A resize reads only its own area, and only the blocks in it.
+{
+  printf 'area a 1000000\nobserve survey a 1000000\narea b 4\nobserve log b 3\n'
+  repeat 30000 "$(printf 'resize b 2000000\nresize b 3')"
+  echo 'contact north 2000000'
+} | expect_quick 'many resizes beside a full area' 1000003
+
+# Every block that's overwritten lies behind all the protected ones.
+printf '%s\n' 'area a 4000000' 'observe log a 2000000 protected' 'observe survey a 2000000' \
+  'resize a 2000001' 'contact north 4000000' | expect_quick 'a large area that shrinks' 2000001
