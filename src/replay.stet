@@ -1,7 +1,9 @@
 // Runs a mission on the C recorder, and enters all that happens in a ledger.
 part replay_proof
 
-import ./ledger { Account, Ledger, State, dates_arrivals, is_acknowledged, keeps_accounts }
+import ./ledger {
+  Account, Ledger, State, Violation, dates_arrivals, is_acknowledged, keeps_accounts,
+}
 import ./mission { Block, Contact, Event, Mission, Observation, Resize }
 import ./planner
 import ./recorder { Recorder, Span }
@@ -42,13 +44,18 @@ pub fn run(mission: Mission, version: Version) -> Outcome {
     every playback in result.playbacks { playback.repeated == 0 }
   }
 
-  // The ledger is given each of the mission's events in its turn, whichever the version.
+  // Each of the mission's events is carried out in its turn, whichever the version.
   claim before Ledger.enter_observation(_, observation, _) {
     mission.events.get(events_entered()) == Event.observe(observation)
   }
 
   claim before Ledger.enter_contact(_, contact, _) {
     mission.events.get(events_entered()) == Event.contact(contact)
+  }
+
+  claim before Recorder.resize(_, area, size, _) {
+    mission.events.get(events_entered()) == Event.resize(Resize { area, size })
+      and area < mission.areas.size
   }
 
   claim if succeeds { events_entered() == mission.events.size }
@@ -88,6 +95,8 @@ pub fn run(mission: Mission, version: Version) -> Outcome {
       and size == observation.size
       and is_protected == observation.is_protected
   }
+
+  claim before Recorder.area_contents(_, area) { area < mission.areas.size }
 
   // Each version makes its own decisions, and only `erase_delivered` names blocks to erase.
   claim if version == :legacy { new_contact never called } else { old_contact never called }
@@ -138,7 +147,12 @@ pub fn run(mission: Mission, version: Version) -> Outcome {
 }
 
 spec fn events_entered() -> Int {
-  Ledger.enter_observation.calls.size + Ledger.enter_contact.calls.size
+  Ledger.enter_observation.calls.size + Ledger.enter_contact.calls.size + Recorder.resize.calls.size
+}
+
+spec fn entered_one_contact(number: Int) -> Bool {
+  Ledger.enter_contact.calls.size == 1
+    and every Ledger.enter_contact(known, _, _) returned _ { known.contacts == number }
 }
 
 spec fn was_acknowledged(block: Block) -> Bool {
@@ -203,6 +217,7 @@ fn audited_contents(recorder: Recorder, ledger: Ledger) -> List<Block> {
 
 fn record(edit recorder: Recorder, edit ledger: Ledger, observation: Observation) {
   claim if succeeds { adds_observation(old ledger, ledger, observation) }
+  claim if succeeds { Ledger.enter_observation.calls.size == 1 }
   claim every block: Block {
     ledger.is_delivered(block) == (old ledger).is_delivered(block)
   }
@@ -260,16 +275,69 @@ spec fn has_left(ledger: Ledger, block: Block) -> Bool {
 }
 
 fn resize_area(edit recorder: Recorder, edit ledger: Ledger, resize: Resize) {
+  claim if succeeds { adds_nothing(old ledger, ledger) }
+  claim if succeeds { Recorder.resize.calls.size == 1 }
+  claim every block: Block {
+    ledger.is_delivered(block) == (old ledger).is_delivered(block)
+  }
+
+  // The choice is made from this area's blocks, and the recorder is given just that choice.
+  claim before Recorder.area_contents(_, area) { area == resize.area }
+  claim before resizing.blocks_to_overwrite(known, held, size) {
+    known == old ledger
+      and size == resize.size
+      and last Recorder.area_contents returned listed
+      and listed == held
+  }
+
+  claim before Recorder.resize(_, _, _, dropped) {
+    last resizing.blocks_to_overwrite returned chosen and chosen == dropped
+  }
+
+  // The chosen blocks leave the recorder, and every other block is left as it was.
+  claim if succeeds {
+    last resizing.blocks_to_overwrite returned chosen and every block: Block {
+      if chosen.has(block) {
+        has_left(ledger, block)
+      } else {
+        ledger.state(block) == (old ledger).state(block)
+      }
+    }
+  }
+
+  // No block outside the area changes, and none at all if what the area holds fits.
+  claim if succeeds {
+    last Recorder.area_contents returned held and every block: Block {
+      if held.size <= resize.size or not held.has(block) {
+        ledger.state(block) == (old ledger).state(block)
+      }
+    }
+  }
+
+  // Protected blocks never make a resize stop the run.
+  claim never fails Violation.overwrote_protected
+
   held = recorder.area_contents(resize.area)
   overwritten = resizing.blocks_to_overwrite(ledger, held, resize.size)
   recorder.resize(resize.area, resize.size, overwritten)
-  for block in overwritten { ledger.enter_overwrite(block) }
+  for at, block in overwritten {
+    invariant every other: Block {
+      if overwritten[..at].has(other) {
+        has_left(ledger, other)
+      } else {
+        ledger.state(other) == (old ledger).state(other)
+      }
+    }
+
+    ledger.enter_overwrite(block)
+  }
 }
 
 fn old_contact(edit recorder: Recorder, edit ledger: Ledger, contact: Contact) -> Playback {
   claim if succeeds { is_playback_of(result, contact) }
   claim if succeeds { adds_acknowledged(old ledger, ledger) }
   claim if succeeds { adds_contact(old ledger, ledger) }
+  claim if succeeds { entered_one_contact(ledger.contacts) }
 
   // The C model is audited and given the whole capacity. The ledger is given what it sends, and
   // it's told of just the acknowledgments that the ledger entered.
@@ -298,6 +366,7 @@ fn new_contact(edit recorder: Recorder, edit ledger: Ledger, contact: Contact) -
   claim if succeeds { is_playback_of(result, contact) and result.repeated == 0 }
   claim if succeeds { adds_acknowledged(old ledger, ledger) }
   claim if succeeds { adds_contact(old ledger, ledger) }
+  claim if succeeds { entered_one_contact(ledger.contacts) }
 
   // The planner is given audited contents and the whole capacity, and the ledger is given its
   // choice.

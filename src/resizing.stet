@@ -1,16 +1,34 @@
 // What a resize costs an area. Both versions decide it this way, each from what it holds itself.
 // The C model can't, since it doesn't know which protected blocks have been delivered.
-import ./ledger { Ledger }
+import ./ledger { Ledger, State }
 import ./mission { Block, Count }
 
 // `held` is the area's blocks, oldest first. The oldest are overwritten until the rest fit, but a
 // protected one is passed over until it's delivered, even if that leaves the area over its size.
 pub fn blocks_to_overwrite(ledger: Ledger, held: [Block], size: Count) -> List<Block> {
+  // They're the oldest of those that may be overwritten, and only as many as the area has too many.
+  claim result == overwritable(ledger, held).first_items(max(held.size - size, 0))
+
+  // Nothing is lost if it all fits, and no protected block is lost at all.
+  claim if held.size <= size { result.is_empty() }
+  claim every block in result {
+    held.has(block) and not (ledger.is_protected(block) and ledger.state(block) == State.waiting)
+  }
+
   var overwritten = List<Block>()
-  for block in held {
+  for at, block in held {
+    invariant overwritten == overwritable(ledger, held[..at])
+    invariant overwritten.size <= max(held.size - size, 0)
+
     if held.size - overwritten.size <= size { break }
     if ledger.is_delivered(block) or not ledger.is_protected(block) { overwritten.push(block) }
   }
 
   overwritten
+}
+
+spec fn overwritable(ledger: Ledger, blocks: [Block]) -> [Block] {
+  blocks.filter(block => {
+    not ledger.is_protected(block) or ledger.state(block) is some(:acknowledged | :erased)
+  })
 }
