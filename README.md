@@ -55,6 +55,7 @@ Each line is one of these, and they happen in order. A word that starts with `#`
 | Line | Meaning |
 |-|-|
 | `area NAME BLOCKS` | A circular storage area of that size. |
+| `resize AREA BLOCKS` | From this line on, the area has that size (see Resizing). |
 | `observe NAME AREA BLOCKS` | An observation is recorded there. Add `protected` to protect it. |
 | `observe NAME AREA BLOCKS within 3` | It's due at the third contact after this line. `protected` may come before or after `within 3`. |
 | `contact NAME CAPACITY` | A ground contact, with that many slots. Each slot carries one block. |
@@ -73,6 +74,22 @@ overwrites its oldest block. If that block is protected, the new one is lost for
 
 The new version doesn't always win. Above, it keeps putting off the large `coastline` for smaller
 observations, until part of it is overwritten.
+
+## Resizing
+An area that has been declared may be resized any number of times, to between 1 and 4,294,967,295
+blocks. If what it holds fits, all of it stays, in order. New room can be used at once, but a block
+that was lost stays lost. A resize isn't a contact, so it moves no deadline, and it has no row in the
+report.
+
+If the area holds more, its oldest blocks are overwritten, just until the rest fit. One that was
+waiting is `lost (overwritten)`, and one that was delivered stays delivered. Each version goes by what
+it holds itself, so the same line can cost them different blocks. Here only the old one loses a block:
+
+    printf 'area a 6\nobserve x a 4\ncontact north 4 lose 1\nobserve y a 2\nresize a 3\ncontact south 3\n' | tmp/main
+
+A protected block that hasn't been delivered is never overwritten, so a resize passes over it and
+takes the next oldest. If such blocks alone exceed the new size, the area keeps them all, and refuses
+new blocks until there's room within its size. NOTES.md has this as an open question.
 
 ## Deadlines
 Contacts are numbered from 1, including missed ones and those of capacity 0. An observation with
@@ -131,6 +148,11 @@ C model answers, but they're about runs that finish, so they don't show that one
   account for each observation, with that observation's size and protection.
 - The C model is given the mission's areas, and each observation in its turn, for an area that exists.
   The ledger is given what the model says that it stored and overwrote, and what each version sends.
+- The C model is given each resize in its turn, with that line's area and size.
+- Of the blocks that the C model lists for that area, a resize overwrites the first, just until the
+  rest fit, and passes over only those that are protected and undelivered. So it loses nothing if they
+  all fit, and never loses a protected block. The model is told to drop just those, the ledger changes
+  for no other block, and no delivery is undone. That the list is right is only tested.
 - A block ends up delivered just if one of the mission's contacts carried it in an acknowledged slot.
 - Each observation is due at the contact that its line says. It's on time just if all its blocks were
   carried in acknowledged slots of that contact or earlier ones.
@@ -152,8 +174,11 @@ the start of each contact and at the end the recorder holds just the blocks that
 either version breaks one of these, there's no report. The audit takes the C model's list at its word.
 
 **Only tested:**
-- The C model: that an area holds no more than its size, which blocks it overwrites or turns away,
-  the old version's choices, and that it passes the checks above.
+- The C model: that an area holds no more than its size, apart from protected blocks that a resize had
+  to keep, which blocks recording overwrites or turns away, the old version's choices, and that it
+  passes the checks above.
+- That the C model lists just an area's own blocks for a resize, oldest first, keeps the rest in order,
+  and leaves the other areas alone.
 - Reading a mission, and the report's text and figures, apart from the counts and picks above.
 - That the new version sends each observation's own blocks oldest first.
 - That deadlines change nothing that the old version does. Missions are run with and without them.
@@ -161,9 +186,10 @@ either version breaks one of these, there's no report. The audit takes the C mod
   losses are changed, and what was sent up to there has to stay the same.
 
 The whole report, with every option, is compared with a plain model's on generated missions, with and
-without their deadlines. Those have any number of areas, declared anywhere, sizes, capacities and
-deadlines up to 300, and overlapping ranges of lost slots. That comparison ignores spacing, so the
-columns are checked only on the sample mission and six small ones.
+without their deadlines or their resizes. Those have any number of areas, declared and resized
+anywhere, sizes, capacities and deadlines up to 300, and overlapping ranges of lost slots. That
+comparison ignores spacing, so the columns are checked only on the sample mission and twelve small
+ones.
 
 ## Size
 At each contact, all that's on board is audited, and the new version ranks it. A mission of 5 million
@@ -171,6 +197,9 @@ blocks and 5,000 contacts, with 40,000 blocks on board, takes about 12 seconds a
 by 2 bytes for each block recorded, even one that's lost at once. So the largest observation, in a
 small area, takes about 80 seconds and 9 GB, and slow/largest_observation.sh runs it. Nothing limits
 a mission's total, so one that outgrows memory is ended by the runtime or the system, with no report.
+
+A resize reads and copies all that its own area holds, which takes about 17 ms for a million blocks.
+Shrinking an area of 100 million blocks to one takes about 10 seconds in all, and 2 GB.
 
 The C model also visits every area at each contact, even an empty one: 20,000 areas and 20,000
 contacts take about 4 seconds. A table's rows are all padded to its longest name.
