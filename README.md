@@ -126,37 +126,42 @@ Only the old version is on time: nothing
 The proofs stop at the C model, at the mission's text and at the report's text. They hold whatever the
 C model answers, but they're about runs that finish, so they don't show that one does.
 
-**Proved** of the ledger, from which the report counts deliveries and losses:
+Each version keeps a *ledger* of what became of every block, and the report is drawn from it. An
+*audit* compares the ledger with the C model's list of what's on board.
+
+**Proved** of the ledger:
 - A block becomes delivered exactly when it's sent in a slot whose acknowledgment arrives. One that's
   delivered or lost stays so.
 - An entry changes only the blocks that it names, and one that's refused changes nothing.
 - A stored block is lost only by an overwrite while it's waiting, and never if it's protected.
+  A protected block can still be lost for lack of room, since then it's never stored.
 - It refuses just these entries: storing more than was observed, using a block that isn't on board,
   overwriting a protected block or erasing any block before delivery, and sending over the capacity.
 - For each observation and in total, every recorded block is counted once, under its own heading.
 - The audit passes exactly when the C model lists the blocks that the ledger has on board, once each.
 - The observations picked as home, or as on time, in only one version are exactly those, and each is
   picked once, in the mission's order.
-- Each observation has the standing that the table above gives it, and the five counts of standings
-  add up to the observations with a deadline.
+- Each observation has the standing that the table under Deadlines gives it. The totals count each one
+  with a deadline under its standing, but it's only proved that the five counts add up to their number.
 - An observation's home contact is the one that delivered its last block, and a resend doesn't move it.
 
 **Proved** of a run, from the mission as it was read to the outcomes that the report is given:
-- Both versions run the same mission, and their outcomes aren't swapped. If either is stopped,
-  nothing is printed on standard output, and the exit code is 4.
+- Both versions run the same mission, and their outcomes aren't swapped. If either breaks a rule, or the
+  C model says that an area won't fit in memory, there's no report, and the exit code is 4.
 - The ledger is given each observation and each contact once, in the mission's order. It ends with one
   account for each observation, with that observation's size and protection.
 - The C model is given the mission's areas, and each observation in its turn, for an area that exists.
   The ledger is given what the model says that it stored and overwrote, and what each version sends.
 - The C model is given each resize in its turn, with that line's area and size.
-- Of the blocks that the C model lists for that area, a resize overwrites the first, just until the
-  rest fit, and passes over only those that are protected and undelivered. So it loses nothing if they
-  all fit, and never loses a protected block. The model is told to drop just those, the ledger changes
-  for no other block, and no delivery is undone. That the list is right is only tested.
+- A resize overwrites an area's blocks in the order that the C model lists them, and stops once the rest
+  fit. So it loses nothing if they all fit.
+- A resize passes over just the protected blocks that are waiting. They all stay, even if they don't fit.
+- The C model is told to drop just the blocks that a resize overwrites. The ledger changes for no other
+  block, and no delivery is undone.
 - A block ends up delivered just if one of the mission's contacts carried it in an acknowledged slot.
 - Each observation is due at the contact that its line says. It's on time just if all its blocks were
   carried in acknowledged slots of that contact or earlier ones.
-- Each contact keeps to its own capacity, and its count of acknowledgments follows its own losses.
+- Each contact keeps to its own capacity, and loses just the acknowledgments that its line says.
 - The C model is audited before either version chooses what to send, and again at the end.
 
 **Proved** of the new version's decisions:
@@ -179,7 +184,10 @@ either version breaks one of these, there's no report. The audit takes the C mod
   passes the checks above.
 - That the C model lists just an area's own blocks for a resize, oldest first, keeps the rest in order,
   and leaves the other areas alone.
-- Reading a mission, and the report's text and figures, apart from the counts and picks above.
+- Reading a mission.
+- Writing the report, including that each proved count, name and standing is printed under the right
+  heading and version.
+- The report's counts of observations, its figures for blocks sent, and all that `--contacts` shows.
 - That the new version sends each observation's own blocks oldest first.
 - That deadlines change nothing that the old version does. Missions are run with and without them.
 - That neither version sees what's coming. Missions are cut short after each line, and each contact's
