@@ -47,3 +47,43 @@ a mission's lines.
    `area a 3; observe log a 1 protected; observe survey a 2; observe fault a 1 protected`, both versions
    lose `fault`. The new version can also lose one that the old gets home, as NOTES.md shows. The
    deadlines ticket accepted both, so this needs no new decision.
+
+## 2027-01-08, second review, at bf27249
+No new bug was found. The code hasn't changed since the review above, so its bug and questions stand.
+
+### Tried
+- 6,000 random missions against a new model of the rules, this time byte for byte, so with spacing. They
+  had options in any mix and order, and wide and accented names. Sixty had 1,500 lines, and sixty had
+  observations of up to 5,000, 70,000 or 140,000 blocks. Every report matched.
+- The tickets' promise of "today's report". The 2,401 of those missions drawn without resizes matched the
+  build from before resizing (85c94dc), and 448 without deadlines or `--timing` matched the one from
+  before deadlines (f411efe). Two long missions took no longer than they did before deadlines.
+- Other kinds of size: a million areas, a million observations, 40,000 resizes of areas of a billion
+  blocks, one contact that carries 100 million blocks (36 seconds), and a shrink of 270 million (45).
+- Signals to the program and to the C model's process, pausing them, and a mission replaced during its
+  run. Each gave the right report or none, and left no process behind.
+- Twelve runs at once, one core, caps on memory and open files, closed and nonblocking streams, the
+  program reached through a link or moved, odd arguments, and missions in UTF-16 and Latin-1.
+
+### For the owner to decide
+All were seen. A `;` separates a mission's lines.
+
+1. **Under a cap on memory, a shrink can be refused for lack of memory.** With `STET_FOREIGN_MB=200`,
+   which caps the C model's process, `area a 10000000; observe x a 3` gets its report, and so does an
+   area of 9000000. Adding `resize a 9000000` or `resize a 10000000` exits with 4 and "there isn't enough
+   memory for the areas". The ticket allows that "if the new size doesn't fit in memory", and here each
+   size fits by itself. Without the cap, the shrink works.
+2. **An observation that can't get home can cost another its deadline.** With `area science 2;
+   area health 2; observe flood science 2 within 1; observe log health 3 protected; contact north 2`,
+   `log` has already lost a block, but the new version spends the whole contact on it and gets nothing
+   home. The old one gets `flood` home on time. The rules ask for this, and the report does name `flood`.
+3. **So can a deadline that turns out to be too tight.** With `area a 20; observe flood a 2 within 3;
+   observe survey a 9 within 2; contact n 2; contact n 0; contact n 0`, the new version spends its only
+   slots on `survey`, and both end overdue. The old one gets `flood` home on time. The deadlines ticket
+   asks for this order.
+4. **One name can seem to be in both lists.** With `area a 9; observe storm a 2; observe storm<U+200B> a 1;
+   contact north 2`, where the second name ends in a zero-width space, as pasted text may, the report
+   seems to say that only the new version gets `storm` home, and that only the old one does. NOTES.md
+   allows names that look alike.
+5. **Renaming the program stops it.** README.md calls it `onboard`, and says to keep main.foreign beside
+   it. Renamed to `onboard`, it exits with 2 and says that onboard.foreign is missing. A link works.
