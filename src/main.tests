@@ -757,3 +757,45 @@ test "a wrong resize is a mistake at its line" with scenarios {
     }
   })
 }
+
+test "a name with an invisible character is a mistake at its line" with scenarios {
+  line = each("observe storm\u{200b} a 1\ncontact north 2", "contact nor\u{ad}th 2")
+  with_tool(() => {
+    expect run_command("", input: "area a 9\nobserve storm a 2\n{line}\n") == CommandResult {
+      exit_code: 1,
+      stderr: "onboard: line 3: a name can't have an invisible character\n",
+    }
+  })
+}
+
+test "a comment may have invisible characters, and a mission a byte order mark" with scenarios {
+  mission = """
+    \u{feff}area a 9  # pasted\u{200b} from\u{ad} a\u{2060} plan\u{feff}
+    observe storm a 2
+    contact north 2
+    """
+
+  expected = """
+    Only the new version gets home: nothing
+
+    Only the old version gets home: nothing
+
+    Totals                       old  new
+    observations made              1    1
+      home                         1    1
+    protected observations made    0    0
+      home                         0    0
+    blocks recorded                2    2
+      delivered                    2    2
+      still waiting                0    0
+      lost (overwritten)           0    0
+      lost (no room)               0    0
+    blocks sent                    2    2
+      already delivered            0    0
+
+    Observation  kind     blocks  old          new
+    storm        routine       2  2 delivered  2 delivered
+    """
+
+  expect_report("--observations", mission, expected)
+}
