@@ -134,6 +134,35 @@ test "a name that the report couldn't show is refused" {
   )
 }
 
+const invisible: List<Text> = ["\u{ad}", "\u{200b}", "\u{2060}", "\u{feff}"]
+
+test "an invisible character is refused anywhere in a name, wherever a line has one" {
+  name = each("%", "%a", "a%", "a%b", "first%", "a\u{200f}%").replace("%", each(invisible))
+  expect_mistake(
+    each(
+      "area {name} 1",
+      "observe {name} a 1",
+      "observe x {name} 1 protected within 2",
+      "resize {name} 1",
+      "contact {name} 1",
+      "contact {name} 1 missed",
+      "contact {name} 1 lose 1",
+    ),
+    "a name can't have an invisible character",
+  )
+}
+
+test "an invisible character gets by only in a comment" (steps: List<Step>, pick: u16) {
+  text = model.mission_text(model.valid(steps + [Step.area(1)], 8))
+  char = each(invisible)
+  expect parse(text.replace("\n", " #{char} a{char}\n")) == parse(text)
+
+  // At the very start, it could be a byte order mark.
+  at = 1 + pick % text.size
+  line_number = 1 + text[..at].count("\n")
+  expect parse("{text[..at]}{char}{text[at..]}") fails Mistake { line_number, .. }
+}
+
 test "a size or a deadline out of range is refused" {
   size = each("0", "-1", "1.5", "4294967296", "99999999999999999999")
   expect_mistake(
