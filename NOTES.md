@@ -69,8 +69,6 @@ They bind both versions. The old one wastes contacts and storage, but it breaks 
 - An observation may be larger than its area. It then loses blocks as it's recorded.
 - An area is declared before it's used or resized. Areas and observations have unique names, but
   contacts may share one.
-- A name can't have a control character or a direction mark, since the report couldn't show it.
-  Names are compared byte by byte, so two that only look alike are different.
 - Sizes run from 1, and capacities from 0, to 4,294,967,295, since the C model counts in 32 bits.
 - A lost slot has to be within its contact's capacity. Lost slots may overlap and come in any order.
 - Lines end with LF or CR LF. Any other line break inside a line is a mistake, even in a comment.

@@ -62,6 +62,10 @@ Each line is one of these, and they happen in order. A word that starts with `#`
 | `contact NAME CAPACITY lose 1 4-6` | The acknowledgments for slots 1, 4, 5 and 6 are lost. |
 | `contact NAME CAPACITY missed` | The satellite transmits, but nothing is acknowledged. |
 
+A name can't have a control character, a direction mark, or one of the invisible characters U+00AD,
+U+200B, U+2060 and U+FEFF. A comment may have those four, and a mission may begin with a byte order
+mark. Names are compared byte by byte, so others that only look alike are different.
+
 ## The two versions
 An observation is *home* when all of its blocks have been acknowledged. In both versions, a full area
 overwrites its oldest block. If that block is protected, the new one is lost for lack of room instead.

@@ -3,8 +3,10 @@
 // The C model keeps its sizes and counts in 32 bits.
 pub type Count = u32 where it >= 1
 
-// The report can show a name exactly as it was written.
-pub type Name = Text where not it.chars.any(char => char.is_unsafe_to_print())
+// The report can show all of a name, exactly as it was written.
+pub type Name = Text where not it.chars.any(char => char.is_unsafe_to_print() or is_invisible(char))
+
+pub fn is_invisible(char: Char) -> Bool { char is '\u{ad}' | '\u{200b}' | '\u{2060}' | '\u{feff}' }
 
 pub data Mission { areas: List<Area> = [], events: List<Event> = [] }
 

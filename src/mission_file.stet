@@ -1,5 +1,5 @@
 // Reads a mission from its text. README.md describes the format.
-import ./mission { Area, Contact, Count, Mission, Name, Observation, Resize, Slots }
+import ./mission { Area, Contact, Count, Mission, Name, Observation, Resize, Slots, is_invisible }
 
 pub data Mistake { line_number: Int, message: Text }
 
@@ -98,6 +98,7 @@ fn Reader.read_resize(edit self, words: [Str]) {
 }
 
 fn Reader.area_named(self, name: Str) -> Size {
+  refuse_invisible(name)
   @area_positions.get(name)
     else fail BadLine { message: "no area named {name} comes before this line" }
 }
@@ -123,8 +124,15 @@ fn parse_contact(words: [Str]) -> Contact {
 }
 
 fn parse_name(word: Str) -> Name {
+  refuse_invisible(word)
   Name.of(word)
     else fail BadLine { message: "a name can't have a control character or a direction mark" }
+}
+
+fn refuse_invisible(name: Str) {
+  if name.chars.any(char => is_invisible(char)) {
+    fail BadLine { message: "a name can't have an invisible character" }
+  }
 }
 
 // Reads one slot, such as 4, or a range, such as 4-7.
