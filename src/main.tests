@@ -799,3 +799,145 @@ test "a comment may have invisible characters, and a mission a byte order mark" 
 
   expect_report("--observations", mission, expected)
 }
+
+test "the report says when protected blocks keep an area over its size" with scenarios {
+  mission = """
+    area a 5
+    observe fault a 5 protected
+    resize a 1
+    contact north 5
+    """
+
+  expected = """
+    Only the new version gets home: nothing
+
+    Only the old version gets home: nothing
+
+    Protected blocks keep an area over its size:
+    area  line  size  old holds  new holds
+    a        3     1          5          5
+
+    Totals                       old  new
+    observations made              1    1
+      home                         1    1
+    protected observations made    1    1
+      home                         1    1
+    blocks recorded                5    5
+      delivered                    5    5
+      still waiting                0    0
+      lost (overwritten)           0    0
+      lost (no room)               0    0
+    blocks sent                    5    5
+      already delivered            0    0
+    """
+
+  expect_report("", mission, expected)
+}
+
+test "each resize that leaves an area overfull has a row, even if it already was" with scenarios {
+  mission = """
+    # a bank fails in stages
+    area health 12
+
+    observe fault health 6 protected within 2
+    observe survey health 3
+    contact north 4 lose 1
+    resize health 3
+    resize health 2
+    observe late health 1
+    resize health 2
+    contact south 3
+    resize health 1
+    """
+
+  expected = """
+    Only the new version gets home: nothing
+
+    Only the old version gets home: nothing
+
+    Only the new version is on time: nothing
+
+    Only the old version is on time: nothing
+
+    Protected blocks keep an area over its size:
+    area    line  size  old holds  new holds
+    health     8     2          3          3
+    health    10     2          3          3
+
+    Totals                        old  new
+    observations made               3    3
+      home                          1    1
+    protected observations made     1    1
+      home                          1    1
+    blocks recorded                10   10
+      delivered                     6    6
+      still waiting                 0    0
+      lost (overwritten)            3    3
+      lost (no room)                1    1
+    blocks sent                     7    7
+      already delivered             0    0
+    observations with a deadline    1    1
+      on time                       1    1
+      late                          0    0
+      lost                          0    0
+      overdue                       0    0
+      not yet due                   0    0
+
+    Observation  kind       blocks  old                   new
+    fault        protected       6  6 delivered           6 delivered
+    survey       routine         3  3 lost (overwritten)  3 lost (overwritten)
+    late         routine         1  1 lost (no room)      1 lost (no room)
+
+    Observation  kind       due  old                           new
+    fault        protected    2  on time at contact 2 (south)  on time at contact 2 (south)
+    survey       routine      -  lost                          lost
+    late         routine      -  lost                          lost
+    """
+
+  expect_report("--observations --timing", mission, expected)
+}
+
+test "an area that's overfull in either version has a row" with scenarios {
+  mission = """
+    area a 4
+    area b 4
+    observe big a 4 protected
+    observe small b 3 protected
+    contact north 4
+    resize b 2
+    resize a 1
+    contact south 9
+    """
+
+  expected = """
+    Only the new version gets home: nothing
+
+    Only the old version gets home: nothing
+
+    Protected blocks keep an area over its size:
+    area  line  size  old holds  new holds
+    b        6     2          3          0
+    a        7     1          0          3
+
+    Totals                       old  new
+    observations made              2    2
+      home                         2    2
+    protected observations made    2    2
+      home                         2    2
+    blocks recorded                7    7
+      delivered                    7    7
+      still waiting                0    0
+      lost (overwritten)           0    0
+      lost (no room)               0    0
+    blocks sent                    7    7
+      already delivered            0    0
+
+    Contact  capacity  version  sent  acknowledged  in order
+    north           4  old         4             4  4 big
+                       new         4             4  3 small, 1 big
+    south           9  old         3             3  3 small
+                       new         3             3  3 big
+    """
+
+  expect_report("--contacts", mission, expected)
+}
