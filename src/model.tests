@@ -110,6 +110,7 @@ type Model {
   refused: Set<Label> = Set(),
   passes: List<Pass> = [],
   repeated: Int = 0,
+  held_after_line: Map<Int, List<Int>> = Map(),  // How many blocks each area then held.
 }
 
 fn Model.observe(edit self, area: Int, size: Int, is_protected: Bool, within: u32?) {
@@ -298,6 +299,8 @@ fn played(steps: [Step], is_new: Bool) -> Model {
       :missed(capacity) => model.contact(station(at), capacity, [(1, capacity)])
       :resize(area, size) => model.resize(area, size)
     }
+
+    model.held_after_line[at + 1] = model.areas.map(area => Int(area.size))
   }
 
   model
@@ -310,10 +313,11 @@ pub fn expected_report(steps: [Step]) -> Text {
   protected = numbers.filter(number => models[0].made[number].is_protected)
   with_deadline = numbers.filter(number => models[0].made[number].due is not none)
   has_deadlines = not with_deadline.is_empty()
+  on_time = if has_deadlines { on_time_sections(models) } else { "" }
   """
     {models[1].only_home(models[0], "new", "old")}
     {models[0].only_home(models[1], "old", "new")}
-    {if has_deadlines { on_time_sections(models) } else { "" }}Totals old new
+    {on_time}{overfull_section(models, steps)}Totals old new
     observations made {both(models, model => model.made.size)}
     home {both(models, model => numbers.count(number => model.is_home(number)))}
     protected observations made {protected.size} {protected.size}
@@ -338,6 +342,21 @@ fn on_time_sections(models: [Model]) -> Text {
   "{models[1].only_on_time(models[0], "new", "old")}\n"
     + "{models[0].only_on_time(models[1], "old", "new")}\n"
 }
+
+fn overfull_section(models: [Model], steps: [Step]) -> Text {
+  var rows = ""
+  for at, step in steps {
+    line = at + 1
+    if step is :resize(area, size) and models.any(model => model.held(area, line) > size) {
+      rows.add("a{area} {line} {size} {both(models, model => model.held(area, line))}\n")
+    }
+  }
+
+  if rows == "" { return "" }
+  "Protected blocks keep an area over its size:\narea line size old holds new holds\n{rows}\n"
+}
+
+fn Model.held(self, area: Int, line: Int) -> Int { @held_after_line[line][area] }
 
 fn deadline_totals(models: [Model], numbers: [Int]) -> Text {
   var text = "observations with a deadline {numbers.size} {numbers.size}\n"
