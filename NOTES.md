@@ -1,19 +1,7 @@
 # Notes
 
 ## Open questions
-- What should a resize do when one of the oldest blocks is protected and not yet delivered? The ticket
-  has the oldest overwritten, and rule 2 forbids that, so rule 2 is kept. The resize passes over such
-  blocks, and overwrites the oldest of the others instead. If such blocks alone exceed the new size,
-  they all stay, so the area holds more than its size for a while, and the report doesn't point that
-  out. Here both versions lose `survey`, and get all of `fault` home:
-
-      area a 5
-      observe fault a 3 protected
-      observe survey a 2
-      resize a 2
-      contact north 9
-
-  The owner may prefer such a mission to be stopped, since a failed bank can't hold anything.
+None.
 
 ## Rules that must always hold
 They bind both versions. The old one wastes contacts and storage, but it breaks no rule.
@@ -33,6 +21,7 @@ They bind both versions. The old one wastes contacts and storage, but it breaks 
 9. Deadlines change nothing that the old version does. A mission without them gets a report with
    nothing about timing, unless `--timing` asks for its table.
 10. A resize changes no other area, and loses nothing if what the area holds fits in the new size.
+11. The report lists exactly the resizes that leave an area over its size in either version.
 
 ## Other rules
 - Recording may turn away a protected observation. When an area is full and its oldest block is

@@ -82,8 +82,7 @@ observations, until part of it is overwritten.
 ## Resizing
 An area that has been declared may be resized any number of times, to between 1 and 4,294,967,295
 blocks. If what it holds fits, all of it stays, in order. New room can be used at once, but a block
-that was lost stays lost. A resize isn't a contact, so it moves no deadline, and it has no row in the
-report.
+that was lost stays lost. A resize isn't a contact, so it moves no deadline.
 
 If the area holds more, its oldest blocks are overwritten, just until the rest fit. One that was
 waiting is `lost (overwritten)`, and one that was delivered stays delivered. Each version goes by what
@@ -93,7 +92,19 @@ it holds itself, so the same line can cost them different blocks. Here only the 
 
 A protected block that hasn't been delivered is never overwritten, so a resize passes over it and
 takes the next oldest. If such blocks alone exceed the new size, the area keeps them all, and refuses
-new blocks until there's room within its size. NOTES.md has this as an open question.
+new blocks until there's room within its size. The mission goes on, and a section just before the
+totals says so:
+
+    printf 'area a 5\nobserve fault a 5 protected\nresize a 1\ncontact north 5\n' | tmp/main
+
+```text
+Protected blocks keep an area over its size:
+area  line  size  old holds  new holds
+a        3     1          5          5
+```
+
+It has a row for each resize after which the area holds more than its new size in either version, even
+if it already did. The last two columns count all that the area holds just after that line.
 
 ## Deadlines
 Contacts are numbered from 1, including missed ones and those of capacity 0. An observation with

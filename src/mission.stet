@@ -32,8 +32,8 @@ pub data Contact { name: Name, capacity: u32, is_missed: Bool = false, lost: Lis
 
 pub data Slots { first: Count, last: Count } where first <= last
 
-// From here on, the area at this position in the mission's areas has this size.
-pub data Resize { area: Size, size: Count }
+// From this line on, the area at this position in the mission's areas has this size.
+pub data Resize { area: Size, size: Count, line_number: Int }
 
 pub fn Mission.observations(self) -> List<Observation> {
   claim result.size == @events.count(event => event is :observe(_))
@@ -55,6 +55,10 @@ pub fn Mission.contacts(self) -> List<Contact> {
   }
 
   @events.filter_map(event => if event is :contact(contact) { contact } else { none })
+}
+
+pub fn Mission.resizes(self) -> List<Resize> {
+  @events.filter_map(event => if event is :resize(resize) { resize } else { none })
 }
 
 pub fn Mission.has_deadlines(self) -> Bool {

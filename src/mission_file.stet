@@ -19,7 +19,7 @@ pub fn parse(contents: [u8]) -> Mission {
   var reader = Reader {}, line_number = 0
   for line in (contents.strip_prefix(byte_order_mark) else contents).split('\n') {
     line_number += 1
-    reader.read_line(line) catch e { fail Mistake { line_number, message: e.message } }
+    reader.read_line(line, line_number) catch e { fail Mistake { line_number, message: e.message } }
   }
 
   reader.mission
@@ -27,7 +27,7 @@ pub fn parse(contents: [u8]) -> Mission {
 
 const byte_order_mark: [u8] = [0xef, 0xbb, 0xbf]
 
-fn Reader.read_line(edit self, line: [u8]) {
+fn Reader.read_line(edit self, line: [u8], line_number: Int) {
   text = line.utf8() else fail BadLine { message: "the line isn't UTF-8" }
 
   // An editor may show a new line there, which a comment would swallow.
@@ -44,7 +44,7 @@ fn Reader.read_line(edit self, line: [u8]) {
     "area" => @read_area(operands)
     "observe" => @read_observation(operands)
     "contact" => @mission.events.push(:contact(parse_contact(operands)))
-    "resize" => @read_resize(operands)
+    "resize" => @read_resize(operands, line_number)
     else => fail BadLine {
       message: "expected area, observe, contact or resize, but found {words[0]}",
     }
@@ -92,9 +92,10 @@ fn Reader.read_observation(edit self, words: [Str]) {
   @mission.events.push(:observe(observation))
 }
 
-fn Reader.read_resize(edit self, words: [Str]) {
+fn Reader.read_resize(edit self, words: [Str], line_number: Int) {
   [area, size] = words else fail BadLine { message: "expected: resize AREA BLOCKS" }
-  @mission.events.push(:resize(Resize { area: @area_named(area), size: parse_count(size) }))
+  resize = Resize { area: @area_named(area), size: parse_count(size), line_number }
+  @mission.events.push(:resize(resize))
 }
 
 fn Reader.area_named(self, name: Str) -> Size {

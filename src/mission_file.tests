@@ -24,8 +24,8 @@ test "every kind of line is read" {
       :contact(Contact { name: "north", capacity: 0 }),
       :contact(Contact { name: "south", capacity: 5, is_missed: true }),
       :contact(Contact { name: "north", capacity: 9, lost }),
-      :resize(Resize { area: 1, size: 4294967295 }),
-      :resize(Resize { area: 0, size: 1 }),
+      :resize(Resize { area: 1, size: 4294967295, line_number: 10 }),
+      :resize(Resize { area: 0, size: 1, line_number: 11 }),
     ],
   }
 }

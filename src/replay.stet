@@ -24,8 +24,9 @@ pub data Burst { observation: u32, size: Size }
 
 pub fn Playback.slots_used(self) -> Int { @sent.sum(burst => burst.size) }
 
-// There's a playback for each of the mission's contacts.
-pub data Outcome { ledger: Ledger, playbacks: List<Playback> }
+// There's a playback for each of the mission's contacts. For each of its resizes, `holdings` says
+// how many blocks the area held just afterward.
+pub data Outcome { ledger: Ledger, playbacks: List<Playback>, holdings: List<Int> }
 
 pub fn run(mission: Mission, version: Version) -> Outcome {
   proved require mission.has_its_areas()
@@ -54,7 +55,9 @@ pub fn run(mission: Mission, version: Version) -> Outcome {
   }
 
   claim before Recorder.resize(_, area, size, _) {
-    mission.events.get(events_entered()) == Event.resize(Resize { area, size })
+    mission.events.get(events_entered()) is some(:resize(resize))
+      and area == resize.area
+      and size == resize.size
       and area < mission.areas.size
   }
 
@@ -108,7 +111,7 @@ pub fn run(mission: Mission, version: Version) -> Outcome {
   }
 
   var recorder = Recorder.open(mission.areas.map(area => area.size))
-  var ledger = Ledger(), playbacks = List<Playback>()
+  var ledger = Ledger(), playbacks = List<Playback>(), holdings = List<Int>()
   spec var history: [Ledger] = [ledger]
   for at, event in mission.events {
     invariant events_entered() == at
@@ -133,7 +136,7 @@ pub fn run(mission: Mission, version: Version) -> Outcome {
         :legacy => old_contact(edit recorder, edit ledger, contact)
         :replacement => new_contact(edit recorder, edit ledger, contact)
       })
-      :resize(resize) => resize_area(edit recorder, edit ledger, resize)
+      :resize(resize) => holdings.push(resize_area(edit recorder, edit ledger, resize))
     }
 
     proof deadlines_go_on(mission.events, at, was, ledger)
@@ -143,7 +146,7 @@ pub fn run(mission: Mission, version: Version) -> Outcome {
 
   proof on_time_by_history(history, ledger)
   _ = audited_contents(recorder, ledger)
-  Outcome { ledger, playbacks }
+  Outcome { ledger, playbacks, holdings }
 }
 
 spec fn events_entered() -> Int {
@@ -274,7 +277,8 @@ spec fn has_left(ledger: Ledger, block: Block) -> Bool {
   ledger.state(block) is some(:erased | :overwritten)
 }
 
-fn resize_area(edit recorder: Recorder, edit ledger: Ledger, resize: Resize) {
+// Returns how many blocks the area holds afterward.
+fn resize_area(edit recorder: Recorder, edit ledger: Ledger, resize: Resize) -> Int {
   claim if succeeds { adds_nothing(old ledger, ledger) }
   claim if succeeds { Recorder.resize.calls.size == 1 }
   claim every block: Block {
@@ -331,6 +335,8 @@ fn resize_area(edit recorder: Recorder, edit ledger: Ledger, resize: Resize) {
 
     ledger.enter_overwrite(block)
   }
+
+  held.size - overwritten.size
 }
 
 fn old_contact(edit recorder: Recorder, edit ledger: Ledger, contact: Contact) -> Playback {

@@ -3,6 +3,7 @@ import unicode
 import ./ledger { Account, Ledger, Tally }
 import ./mission { Contact, Mission, Observation }
 import ./replay { Outcome, Playback }
+import ./resizing
 import ./timing
 
 pub data Comparison { mission: Mission, legacy: Outcome, replacement: Outcome }
@@ -18,6 +19,7 @@ pub fn Comparison.summary(self) -> Text {
     sections.push(@only_on_time("old", @legacy, "new", @replacement))
   }
 
+  if @overfull_areas() is some(section) { sections.push(section) }
   sections.push(@totals())
   sections.join("\n")
 }
@@ -138,6 +140,27 @@ fn Comparison.only_on_time(
   }
 
   "{heading}\n{unicode.format_table(rows, [:left, :left, :right])}"
+}
+
+fn Comparison.overfull_areas(self) -> Text? {
+  resizes = @mission.resizes()
+  numbers = resizing.overfull(resizes, @legacy.holdings, @replacement.holdings)
+  if numbers.is_empty() { return none }
+
+  var rows: List<List<Text>> = [["area", "line", "size", "old holds", "new holds"]]
+  for number in numbers {
+    resize = resizes[number]
+    rows.push([
+      @mission.areas[resize.area].name,
+      "{resize.line_number}",
+      "{resize.size}",
+      "{@legacy.holdings[number]}",
+      "{@replacement.holdings[number]}",
+    ])
+  }
+
+  heading = "Protected blocks keep an area over its size:"
+  "{heading}\n{unicode.format_table(rows, [:left, :right, :right, :right, :right])}"
 }
 
 fn Comparison.totals(self) -> Text {

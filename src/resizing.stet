@@ -1,7 +1,7 @@
 // What a resize costs an area. Both versions decide it this way, each from what it holds itself.
 // The C model can't, since it doesn't know which protected blocks have been delivered.
 import ./ledger { Ledger, State }
-import ./mission { Block, Count }
+import ./mission { Block, Count, Resize }
 
 // `held` is the area's blocks, oldest first. The oldest are overwritten until the rest fit, but a
 // protected one is passed over until it's delivered, even if that leaves the area over its size.
@@ -31,4 +31,25 @@ spec fn overwritable(ledger: Ledger, blocks: [Block]) -> [Block] {
   blocks.filter(block => {
     not ledger.is_protected(block) or ledger.state(block) is some(:acknowledged | :erased)
   })
+}
+
+// Returns the numbers of the resizes that leave their area over its size in either version, given
+// what it held after each one.
+pub fn overfull(resizes: [Resize], old_holdings: [Int], new_holdings: [Int]) -> List<Int> {
+  require old_holdings.size == resizes.size and new_holdings.size == resizes.size
+  claim every number: Int {
+    result.has(number)
+      == (resizes.get(number) is some(resize)
+        and (old_holdings[number] > resize.size or new_holdings[number] > resize.size))
+  }
+
+  // Each is listed once, in the mission's order.
+  claim every at in 1..result.size { result[at - 1] < result[at] }
+
+  var numbers = List<Int>()
+  for number, resize in resizes {
+    if max(old_holdings[number], new_holdings[number]) > resize.size { numbers.push(number) }
+  }
+
+  numbers
 }
