@@ -941,3 +941,42 @@ test "an area that's overfull in either version has a row" with scenarios {
 
   expect_report("--contacts", mission, expected)
 }
+
+test "areas of the largest size get their report" with scenarios {
+  mission = """
+    area a 4294967295
+    area b 2
+    observe x a 3
+    observe y b 3
+    resize b 4294967295
+    observe z b 2
+    resize a 4294967294
+    contact north 7
+    """
+
+  expected = """
+    Only the new version gets home: nothing
+
+    Only the old version gets home: nothing
+
+    Totals                       old  new
+    observations made              3    3
+      home                         2    2
+    protected observations made    0    0
+      home                         0    0
+    blocks recorded                8    8
+      delivered                    7    7
+      still waiting                0    0
+      lost (overwritten)           1    1
+      lost (no room)               0    0
+    blocks sent                    7    7
+      already delivered            0    0
+
+    Observation  kind     blocks  old                                new
+    x            routine       3  3 delivered                        3 delivered
+    y            routine       3  2 delivered, 1 lost (overwritten)  2 delivered, 1 lost (overwritten)
+    z            routine       2  2 delivered                        2 delivered
+    """
+
+  expect_report("--observations", mission, expected)
+}
