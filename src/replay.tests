@@ -1,5 +1,6 @@
 import ./helpers { blocks, span }
 import ./ledger { Tally, Violation }
+import ./mission { Count }
 import ./mission_file { parse }
 import ./model { Step }
 import ./recorder { Recorders, Recording }
@@ -151,6 +152,24 @@ fn expect_harmless_resize(steps: [Step], size: model.Amount, version: Version) {
 test "a resize costs only its own area, only what doesn't fit, and nothing protected" {
   steps = model.busy_mission(each(0..30), 20, 8)
   expect_harmless_resize(steps, model.Amount(each(1, 2, 4, 8)), each(Version.all))
+}
+
+// Runs the mission with every area declared at this size, and resized to it.
+fn run_with_room(steps: [Step], size: Count, version: Version) -> Outcome {
+  var mission = parse(model.mission_text(steps))
+  for edit area in mission.areas { area.size = size }
+  for edit event in mission.events {
+    if edit event is :resize(resize) { resize.size = size }
+  }
+
+  run(mission, version)
+}
+
+test "room that's never used changes nothing" (drawn: List<Step>) {
+  steps = model.valid(drawn, 8)
+  version = each(Version.all)
+  expect run_with_room(steps, u32.max_value(), version)
+    == run_with_room(steps, Count(8 * steps.size + 1), version)
 }
 
 const one_miss = "area a 4\nobserve first a 2 protected\nobserve second a 1\ncontact north 1 missed"

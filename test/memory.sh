@@ -18,3 +18,13 @@ write_mission 'area a 3; observe x a 3; resize a 4294967295; contact north 3'
 expect_report 200
 write_mission 'area a 10000000; observe x a 3; resize a 9000000'
 expect_report 200
+
+# However much room there is, and however it comes and goes, only what's in use takes memory.
+awk 'BEGIN {
+  for (n = 0; n < 10000; n++) {
+    print "area a" n, (n % 2 ? "4294967295" : 2) "\nobserve x" n, "a" n, 3
+    print "resize a" n, (n % 3 ? "4294967295" : 1000000 + n) "\nobserve y" n, "a" n, 3
+  }
+  print "contact north 4294967295 lose 2"
+}' > mission
+expect_report 50

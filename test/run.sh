@@ -40,11 +40,9 @@ fi
 expect_exit 0 "$PROGRAM" --help
 expect_text out usage
 
-# Whether the largest size fits depends on the machine, but a resize has to end as a declaration does.
 echo 'area a 4294967295' > declared
 printf 'area a 1\nresize a 4294967295\n' > resized
-declared_code=0
-"$PROGRAM" declared > declared.out 2> declared.err || declared_code=$?
-expect_exit "$declared_code" "$PROGRAM" resized
+"$PROGRAM" declared > declared.out 2> declared.err
+expect_exit 0 "$PROGRAM" resized
 diff declared.out out
 diff declared.err err
