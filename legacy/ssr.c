@@ -2,6 +2,7 @@
 
 #include <assert.h>
 #include <stdlib.h>
+#include <string.h>
 
 struct cell {
   struct ssr_block block;
@@ -11,7 +12,7 @@ struct cell {
 struct area {
   struct cell *cells;
   uint32_t size;
-  uint32_t cell_count; /* This is the size, unless a resize had to keep more blocks than that. */
+  uint32_t cell_count; /* Cells are added as they're needed. */
   uint32_t read;
   uint32_t write;
   uint32_t used; /* The two positions are equal both when the area is empty and when it's full. */
@@ -24,12 +25,27 @@ struct ssr {
 };
 
 static uint32_t advance(const struct area *area, uint32_t position, uint32_t steps) {
-  return (uint32_t)(((uint64_t)position + steps) % area->cell_count);
+  uint32_t to_end = area->cell_count - position;
+  return steps < to_end ? position + steps : steps - to_end;
 }
 
 /* Returns the cell that's `offset` places past the read position. */
 static struct cell *cell_at(const struct area *area, uint32_t offset) {
   return &area->cells[advance(area, area->read, offset)];
+}
+
+/* Opens a gap between the two positions, which have met. Returns false if there's no memory. */
+static bool add_cells(struct area *area) {
+  uint32_t count = area->cell_count < area->size / 2 ? 2 * area->cell_count + 1 : area->size;
+  struct cell *cells = realloc(area->cells, count * sizeof *cells);
+  if (!cells) return false;
+
+  uint32_t to_end = area->cell_count - area->read;
+  memmove(cells + count - to_end, cells + area->read, to_end * sizeof *cells);
+  area->cells = cells;
+  area->cell_count = count;
+  area->read = (count - to_end) % count;
+  return true;
 }
 
 static struct ssr_block release_oldest(struct area *area) {
@@ -46,12 +62,7 @@ struct ssr *ssr_open(const uint32_t *area_sizes, size_t area_count) {
   ssr->area_count = area_count;
   for (size_t i = 0; i < area_count; i++) {
     assert(area_sizes[i] >= 1);
-    ssr->areas[i].size = ssr->areas[i].cell_count = area_sizes[i];
-    ssr->areas[i].cells = calloc(area_sizes[i], sizeof(struct cell));
-    if (!ssr->areas[i].cells) {
-      ssr_close(ssr);
-      return NULL;
-    }
+    ssr->areas[i].size = area_sizes[i];
   }
 
   return ssr;
@@ -74,6 +85,7 @@ enum ssr_outcome ssr_record(struct ssr *ssr, size_t area_number, struct ssr_bloc
     outcome = SSR_OVERWROTE;
   }
 
+  if (area->used == area->cell_count && !add_cells(area)) return SSR_NO_MEMORY;
   area->cells[area->write] = (struct cell){block, is_protected};
   area->write = advance(area, area->write, 1);
   area->used++;
@@ -138,7 +150,7 @@ bool ssr_resize(struct ssr *ssr, size_t area_number, uint32_t size,
   assert(size >= 1 && count <= area->used);
 
   uint32_t used = area->used - (uint32_t)count;
-  struct area resized = {.size = size, .cell_count = used > size ? used : size};
+  struct area resized = {.size = size, .cell_count = used > 0 ? used : 1};
   resized.cells = malloc(resized.cell_count * sizeof(struct cell));
   if (!resized.cells) return false;
 

@@ -3,7 +3,8 @@
  *
  * The recorder is divided into circular storage areas. Each remembers a write position, where the
  * next block goes, and a read position, where its oldest block is. The model holds only the blocks'
- * labels, and not their data. It knows nothing of Stet.
+ * labels, and not their data, and room that's never used takes no memory. It knows nothing of
+ * Stet.
  */
 #ifndef SSR_H
 #define SSR_H
@@ -19,7 +20,7 @@ struct ssr_block {
   uint32_t index; /* Its place in the observation, from 0. */
 };
 
-enum ssr_outcome { SSR_STORED, SSR_OVERWROTE, SSR_REFUSED };
+enum ssr_outcome { SSR_STORED, SSR_OVERWROTE, SSR_REFUSED, SSR_NO_MEMORY };
 
 /* Receives each of the blocks that a call reports, along with the caller's context. */
 typedef void ssr_visitor(void *context, struct ssr_block block);

@@ -27,17 +27,19 @@ static void add_to_spans(SpanList *spans, struct ssr_block block) {
   }
 }
 
-static Recording recorder_Recorder_record(Recorder *self, int64_t area, uint32_t observation,
-                                          uint32_t size, bool is_protected) {
+static StetOutcome recorder_Recorder_record(Recorder *self, int64_t area, uint32_t observation,
+                                            uint32_t size, bool is_protected,
+                                            StetOutcome ok(Recording result)) {
   Recording recording = {0};
   for (; recording.stored < size; recording.stored++) {
     struct ssr_block block = {observation, recording.stored}, overwritten;
     enum ssr_outcome outcome = ssr_record(model(self), area, block, is_protected, &overwritten);
+    if (outcome == SSR_NO_MEMORY) return fail_with_OutOfMemory((OutOfMemory){0});
     if (outcome == SSR_REFUSED) break;  // Only a contact makes room, so the rest can't fit.
     if (outcome == SSR_OVERWROTE) add_to_spans(&recording.overwritten, overwritten);
   }
 
-  return recording;
+  return ok(recording);
 }
 
 static void write_next(void *next, struct ssr_block block) {

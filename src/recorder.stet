@@ -30,7 +30,7 @@ pub port Recorders {
     observation: u32,
     size: Count,
     is_protected: Bool,
-  ) -> Recording
+  ) -> Recording fails OutOfMemory
 
   Recorder.contents(self) readonly -> List<Block>
   Recorder.area_contents(self, area: Size) readonly -> List<Block>
