@@ -28,3 +28,24 @@ awk 'BEGIN {
   print "contact north 4294967295 lose 2"
 }' > mission
 expect_report 50
+
+no_memory="onboard: the (old|new) version was stopped: there isn't enough memory for the areas"
+
+# With each cap, the file `mission` has to get its report, or else just the line about memory.
+expect_report_or_refusal() {
+  "$PROGRAM" mission > expected
+  for cap in "$@"; do
+    code=0
+    STET_FOREIGN_MB=$cap "$PROGRAM" mission > out 2> err || code=$?
+    case $code in
+      0) cmp -s expected out && [ ! -s err ] ;;
+      4) [ ! -s out ] && [ "$(wc -l < err)" -eq 1 ] && grep -Eqx "$no_memory" err ;;
+      *) false ;;
+    esac || { echo "exit code $code at $cap MB, for:"; head -n 3 mission | cut -c -60; cat err; exit 1; }
+  done
+}
+
+write_mission 'area a 8000000; observe x a 8000000; resize a 1'
+expect_report_or_refusal 200
+write_mission 'area a 8000000; observe x a 8000000'
+expect_report_or_refusal 200
