@@ -49,3 +49,26 @@ write_mission 'area a 8000000; observe x a 8000000; resize a 1'
 expect_report_or_refusal 200
 write_mission 'area a 8000000; observe x a 8000000'
 expect_report_or_refusal 200
+
+# Each of these missions makes a different call need the most memory, and rising caps refuse it at
+# different points.
+caps='20 21 22 24 26 28 32 36 40 48 56'
+singles() { seq 300000 | sed 's/.*/observe o& a 1/'; }
+
+seq 300000 | sed 's/.*/area a& 1/' > mission
+expect_report_or_refusal $caps
+
+seq 100000 | awk '{ print "area a" $1, 9 "\nobserve o" $1, "a" $1, 1 }' > mission
+expect_report_or_refusal $caps
+
+for ending in 'observe flood a 300000' 'resize a 1' 'contact north 300000'; do
+  { echo 'area a 300000'; singles; echo "$ending"; } > mission
+  expect_report_or_refusal $caps
+done
+
+write_mission 'area a 4000000; observe x a 4000000; contact north 4000000'
+expect_report_or_refusal $caps
+
+write_mission 'area a 600000; observe x a 600000'
+echo 'contact north 600000 lose' $(seq 1 2 600000) >> mission
+expect_report_or_refusal $caps
