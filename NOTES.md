@@ -22,7 +22,8 @@ They bind both versions. The old one wastes contacts and storage, but it breaks 
    nothing about timing, unless `--timing` asks for its table.
 10. A resize changes no other area, and loses nothing if what the area holds fits in the new size.
 11. The report lists exactly the resizes that leave an area over its size in either version.
-12. Room that's never used stops no mission.
+12. Room that's never used stops no mission. If the C model is refused memory, the run ends with 4,
+    no report and one line about memory.
 
 ## Other rules
 - Recording may turn away a protected observation. When an area is full and its oldest block is

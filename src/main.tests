@@ -88,6 +88,26 @@ test "a new size that doesn't fit in memory stops the run in the same way" {
   }
 }
 
+test "any other call that's refused memory stops the run in the same way" {
+  call = each(0..7)
+  match call {
+    0 => recorder.Recorders.check_room.answer_next(recorder.OutOfMemory {})
+    1 => recorder.Recorders.record.answer_next(recorder.OutOfMemory {})
+    2 => recorder.Recorders.contents.answer_next(recorder.OutOfMemory {})
+    3 => recorder.Recorders.area_contents.answer_next(recorder.OutOfMemory {})
+    4 => recorder.Recorders.play_back.answer_next(recorder.OutOfMemory {})
+    5 => recorder.Recorders.acknowledge.answer_next(recorder.OutOfMemory {})
+    else => recorder.Recorders.erase.answer_next(recorder.OutOfMemory {})
+  }
+
+  version = if call < 6 { Version.legacy } else { Version.replacement }
+  mission = "area a 30000\nobserve x a 30000\nresize a 20000\ncontact north 20000"
+  expect outcome_of(mission_file.parse(mission), version) fails Failure {
+    exit_code: 4,
+    message: "the {version.title} version was stopped: there isn't enough memory for the areas",
+  }
+}
+
 // Tries the mission as it's given, without its deadlines, and without its resizes.
 fn expect_model_report(given: [Step]) {
   steps = each(copy given, model.without_deadlines(given), model.without_resizes(given))

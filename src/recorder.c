@@ -1,18 +1,59 @@
-// The C side of recorder.stet. It only converts between Stet's lists and the model's calls.
+// The C side of recorder.stet. It converts between Stet's lists and the model's calls.
+//
+// Stet ends this process if it's refused memory for a list or a message. So each function sees
+// that there's room before it makes a list, and again before it answers.
 // files: legacy
 // cc: -Ilegacy legacy/ssr.c
+#include <stdlib.h>
+
 #include "ssr.h"
 #include "stet.h"
 
+// A list takes up to four times its size as it crosses, counting the labels that are made from it.
+// The spare bytes are for the next call and its short lists. test/memory.sh tries both figures.
+enum { COPIES_IN_TRANSIT = 4, SPARE_BYTES = 256 * 1024 };
+
+static bool has_room(size_t bytes) {
+  void *volatile room = malloc(bytes + SPARE_BYTES);  // A compiler would drop a plain pointer.
+  bool is_granted = room != NULL;
+  free(room);
+  return is_granted;
+}
+
+#ifdef __GLIBC__
+#include <malloc.h>
+
+// The next call may come on another thread, which can only use the room if they share one heap.
+__attribute__((constructor)) static void share_one_heap(void) { mallopt(M_ARENA_MAX, 1); }
+#endif
+
+static bool can_pass(size_t bytes) { return has_room(COPIES_IN_TRANSIT * bytes); }
+
+// Returns NULL if there's no room. The extra byte keeps an empty list from looking like that.
+static void *allocate(size_t bytes) { return has_room(bytes) ? stet_allocate(bytes + 1) : NULL; }
+
+static StetOutcome out_of_memory(void) { return fail_with_OutOfMemory((OutOfMemory){0}); }
+
+static StetOutcome recorder_check_room(int64_t bytes, StetOutcome ok(void)) {
+  return can_pass(bytes) ? ok() : out_of_memory();
+}
+
 static struct ssr *model(Recorder *self) { return (struct ssr *)self; }
 
-static void collect(void *blocks, struct ssr_block block) {
-  stet_push((BlockList *)blocks, (Block){.observation = block.observation, .index = block.index});
+static void collect(void *list, struct ssr_block block) {
+  BlockList *blocks = list;
+  blocks->data[blocks->size++] = (Block){.observation = block.observation, .index = block.index};
+}
+
+static StetOutcome answer(BlockList blocks, StetOutcome ok(BlockList result)) {
+  return can_pass(blocks.size * sizeof(Block)) ? ok(blocks) : out_of_memory();
 }
 
 static StetOutcome recorder_Recorder_open(U32List area_sizes, StetOutcome ok(Recorder *result)) {
   struct ssr *ssr = ssr_open(area_sizes.data, area_sizes.size);
-  return ssr ? ok((Recorder *)ssr) : fail_with_OutOfMemory((OutOfMemory){0});
+  if (ssr && has_room(0)) return ok((Recorder *)ssr);
+  if (ssr) ssr_close(ssr);
+  return out_of_memory();
 }
 
 static void recorder_free_Recorder(Recorder *self) { ssr_close(model(self)); }
@@ -22,72 +63,88 @@ static void add_to_spans(SpanList *spans, struct ssr_block block) {
   if (span && span->observation == block.observation && span->last + 1 == block.index) {
     span->last = block.index;
   } else {
-    stet_push(spans, (Span){.observation = block.observation, .first = block.index,
-                            .last = block.index});
+    spans->data[spans->size++] =
+        (Span){.observation = block.observation, .first = block.index, .last = block.index};
   }
 }
 
 static StetOutcome recorder_Recorder_record(Recorder *self, int64_t area, uint32_t observation,
                                             uint32_t size, bool is_protected,
                                             StetOutcome ok(Recording result)) {
-  Recording recording = {0};
+  // It may overwrite all that the area holds, and then its own start.
+  size_t held = ssr_count_area(model(self), area);
+  size_t most = size > held ? held + 1 : size;
+  Recording recording = {.overwritten.data = allocate(most * sizeof(Span))};
+  if (!recording.overwritten.data) return out_of_memory();
+
   for (; recording.stored < size; recording.stored++) {
     struct ssr_block block = {observation, recording.stored}, overwritten;
     enum ssr_outcome outcome = ssr_record(model(self), area, block, is_protected, &overwritten);
-    if (outcome == SSR_NO_MEMORY) return fail_with_OutOfMemory((OutOfMemory){0});
+    if (outcome == SSR_NO_MEMORY) return out_of_memory();
     if (outcome == SSR_REFUSED) break;  // Only a contact makes room, so the rest can't fit.
     if (outcome == SSR_OVERWROTE) add_to_spans(&recording.overwritten, overwritten);
   }
 
-  return ok(recording);
+  return can_pass(recording.overwritten.size * sizeof(Span)) ? ok(recording) : out_of_memory();
 }
 
-static void write_next(void *next, struct ssr_block block) {
-  *(*(Block **)next)++ = (Block){.observation = block.observation, .index = block.index};
+static StetOutcome recorder_Recorder_contents(Recorder *self, StetOutcome ok(BlockList result)) {
+  BlockList held = {.data = allocate(ssr_count(model(self)) * sizeof(Block))};
+  if (!held.data) return out_of_memory();
+
+  ssr_list(model(self), collect, &held);
+  return answer(held, ok);
 }
 
-// This runs at every contact, and counting first is quicker than growing a list.
-static BlockList recorder_Recorder_contents(Recorder *self) {
-  size_t count = ssr_count(model(self));
-  Block *blocks = stet_allocate(count * sizeof *blocks), *next = blocks;
-  ssr_list(model(self), write_next, &next);
-  return (BlockList){.data = blocks, .size = count};
+static StetOutcome recorder_Recorder_area_contents(Recorder *self, int64_t area,
+                                                   StetOutcome ok(BlockList result)) {
+  BlockList held = {.data = allocate(ssr_count_area(model(self), area) * sizeof(Block))};
+  if (!held.data) return out_of_memory();
+
+  ssr_list_area(model(self), area, collect, &held);
+  return answer(held, ok);
 }
 
-static BlockList recorder_Recorder_area_contents(Recorder *self, int64_t area) {
-  size_t count = ssr_count_area(model(self), area);
-  Block *blocks = stet_allocate(count * sizeof *blocks), *next = blocks;
-  ssr_list_area(model(self), area, write_next, &next);
-  return (BlockList){.data = blocks, .size = count};
-}
-
+// Returns NULL if there's no room.
 static struct ssr_block *labels_of(BlockList blocks) {
-  struct ssr_block *labels = stet_allocate(blocks.size * sizeof *labels);
-  for (size_t i = 0; i < blocks.size; i++) {
+  struct ssr_block *labels = allocate(blocks.size * sizeof *labels);
+  for (size_t i = 0; labels && i < blocks.size; i++) {
     labels[i] = (struct ssr_block){blocks.data[i].observation, blocks.data[i].index};
   }
 
   return labels;
 }
 
-static void recorder_Recorder_erase(Recorder *self, BlockList blocks) {
-  ssr_erase(model(self), labels_of(blocks), blocks.size);
+static StetOutcome recorder_Recorder_erase(Recorder *self, BlockList blocks, StetOutcome ok(void)) {
+  struct ssr_block *labels = labels_of(blocks);
+  if (!labels) return out_of_memory();
+
+  ssr_erase(model(self), labels, blocks.size);
+  return ok();
 }
 
 static StetOutcome recorder_Recorder_resize(Recorder *self, int64_t area, uint32_t size,
                                             BlockList overwritten, StetOutcome ok(void)) {
-  bool fits = ssr_resize(model(self), area, size, labels_of(overwritten), overwritten.size);
-  return fits ? ok() : fail_with_OutOfMemory((OutOfMemory){0});
+  struct ssr_block *labels = labels_of(overwritten);
+  bool fits = labels && ssr_resize(model(self), area, size, labels, overwritten.size);
+  return fits && has_room(0) ? ok() : out_of_memory();
 }
 
-static BlockList recorder_Recorder_play_back(Recorder *self, uint32_t capacity) {
-  BlockList sent = {0};
+static StetOutcome recorder_Recorder_play_back(Recorder *self, uint32_t capacity,
+                                               StetOutcome ok(BlockList result)) {
+  size_t held = ssr_count(model(self));
+  BlockList sent = {.data = allocate((capacity < held ? capacity : held) * sizeof(Block))};
+  if (!sent.data) return out_of_memory();
+
   ssr_play_back(model(self), capacity, collect, &sent);
-  return sent;
+  return answer(sent, ok);
 }
 
-static BlockList recorder_Recorder_acknowledge(Recorder *self, BoolList acknowledged) {
-  BlockList erased = {0};
+static StetOutcome recorder_Recorder_acknowledge(Recorder *self, BoolList acknowledged,
+                                                 StetOutcome ok(BlockList result)) {
+  BlockList erased = {.data = allocate(acknowledged.size * sizeof(Block))};
+  if (!erased.data) return out_of_memory();
+
   ssr_acknowledge(model(self), acknowledged.data, acknowledged.size, collect, &erased);
-  return erased;
+  return answer(erased, ok);
 }

@@ -21,7 +21,24 @@ pub spec fn Recording.overwrote(self, block: Block) -> Bool {
   any span in @overwritten { span.has(block) }
 }
 
+// A list is copied into the model's process before recorder.c can refuse it, so call this before
+// you pass one. That process always keeps room for a short one.
+pub fn check_room_for(items: Size, bytes_each: Size) {
+  bytes = items * bytes_each
+  if bytes > short_list_bytes { Recorders.check_room(bytes) }
+}
+
+const short_list_bytes = 16 * 1024
+
+// The sizes in C of the items that are passed.
+pub const count_bytes = 4
+pub const block_bytes = 8
+pub const flag_bytes = 1
+
+// After a call has run out of memory, its recorder is only good for dropping.
 pub port Recorders {
+  check_room(bytes: Int) readonly fails OutOfMemory
+
   Recorder.open(area_sizes: [Count]) -> Recorder fails OutOfMemory
 
   Recorder.record(
@@ -32,12 +49,12 @@ pub port Recorders {
     is_protected: Bool,
   ) -> Recording fails OutOfMemory
 
-  Recorder.contents(self) readonly -> List<Block>
-  Recorder.area_contents(self, area: Size) readonly -> List<Block>
-  Recorder.erase(edit self, blocks: [Block])
+  Recorder.contents(self) readonly -> List<Block> fails OutOfMemory
+  Recorder.area_contents(self, area: Size) readonly -> List<Block> fails OutOfMemory
+  Recorder.erase(edit self, blocks: [Block]) fails OutOfMemory
   Recorder.resize(edit self, area: Size, size: Count, overwritten: [Block]) fails OutOfMemory
 
   // The old version's decisions. They return the blocks that were sent, and those that were erased.
-  Recorder.play_back(edit self, capacity: u32) -> List<Block>
-  Recorder.acknowledge(edit self, acknowledged: [Bool]) -> List<Block>
+  Recorder.play_back(edit self, capacity: u32) -> List<Block> fails OutOfMemory
+  Recorder.acknowledge(edit self, acknowledged: [Bool]) -> List<Block> fails OutOfMemory
 }

@@ -6,7 +6,7 @@ import ./ledger {
 }
 import ./mission { Block, Contact, Event, Mission, Observation, Resize }
 import ./planner
-import ./recorder { Recorder, Span }
+import ./recorder { Recorder, Span, block_bytes, check_room_for, count_bytes, flag_bytes }
 import ./resizing
 import ./timing
 
@@ -110,6 +110,7 @@ pub fn run(mission: Mission, version: Version) -> Outcome {
     last Recorder.contents returned contents and result.ledger.agrees_with(contents)
   }
 
+  check_room_for(mission.areas.size, count_bytes)
   var recorder = Recorder.open(mission.areas.map(area => area.size))
   var ledger = Ledger(), playbacks = List<Playback>(), holdings = List<Int>()
   spec var history: [Ledger] = [ledger]
@@ -323,6 +324,7 @@ fn resize_area(edit recorder: Recorder, edit ledger: Ledger, resize: Resize) -> 
 
   held = recorder.area_contents(resize.area)
   overwritten = resizing.blocks_to_overwrite(ledger, held, resize.size)
+  check_room_for(overwritten.size, block_bytes)
   recorder.resize(resize.area, resize.size, overwritten)
   for at, block in overwritten {
     invariant every other: Block {
@@ -364,6 +366,7 @@ fn old_contact(edit recorder: Recorder, edit ledger: Ledger, contact: Contact) -
   _ = audited_contents(recorder, ledger)
   sent = recorder.play_back(contact.capacity)
   (acknowledged, playback) = transmit(edit ledger, contact, sent)
+  check_room_for(acknowledged.size, flag_bytes)
   for block in recorder.acknowledge(acknowledged) { ledger.enter_erasure(block) }
   playback
 }
@@ -420,6 +423,7 @@ fn erase_delivered(edit recorder: Recorder, ledger: Ledger, sent: [Block]) -> Li
   }
 
   finished = planner.blocks_to_erase(ledger, sent)
+  check_room_for(finished.size, block_bytes)
   recorder.erase(finished)
   finished
 }

@@ -51,8 +51,8 @@ write_mission 'area a 8000000; observe x a 8000000'
 expect_report_or_refusal 200
 
 # Each of these missions makes a different call need the most memory, and rising caps refuse it at
-# different points.
-caps='20 21 22 24 26 28 32 36 40 48 56'
+# different points. slow/every_cap.sh tries more.
+caps=${CAPS:-21 24 28 32 40}
 singles() { seq 300000 | sed 's/.*/observe o& a 1/'; }
 
 seq 300000 | sed 's/.*/area a& 1/' > mission
