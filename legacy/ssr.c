@@ -5,24 +5,34 @@
 #include <string.h>
 
 struct cell {
-  struct ssr_block block;
+  struct ssr_span span;
   bool is_protected;
 };
 
 struct area {
   struct cell *cells;
-  uint32_t size;
   uint32_t cell_count; /* Cells are added as they're needed. */
   uint32_t read;
   uint32_t write;
-  uint32_t used; /* The two positions are equal both when the area is empty and when it's full. */
-  uint32_t in_flight; /* How many blocks were sent in the contact that's under way. */
+  uint32_t used; /* The two positions are equal both when no cell is used and when all are. */
+  uint32_t size; /* These three count blocks. */
+  uint32_t held;
+  uint32_t in_flight; /* How many were sent in the contact that's under way. */
 };
 
 struct ssr {
+  size_t cells_used;
   size_t area_count;
   struct area areas[];
 };
+
+static uint32_t size_of(struct ssr_span span) { return span.last - span.first + 1; }
+
+/* Returns the span's first blocks, up to `most`, which is at least 1. */
+static struct ssr_span front_of(struct ssr_span span, uint32_t most) {
+  if (size_of(span) > most) span.last = span.first + most - 1;
+  return span;
+}
 
 static uint32_t advance(const struct area *area, uint32_t position, uint32_t steps) {
   uint32_t to_end = area->cell_count - position;
@@ -36,7 +46,7 @@ static struct cell *cell_at(const struct area *area, uint32_t offset) {
 
 /* Opens a gap between the two positions, which have met. Returns false if there's no memory. */
 static bool add_cells(struct area *area) {
-  uint32_t count = area->cell_count < area->size / 2 ? 2 * area->cell_count + 1 : area->size;
+  uint32_t count = 2 * area->cell_count + 1; /* This ends at UINT32_MAX, which holds any area. */
   struct cell *cells = realloc(area->cells, count * sizeof *cells);
   if (!cells) return false;
 
@@ -48,11 +58,32 @@ static bool add_cells(struct area *area) {
   return true;
 }
 
-static struct ssr_block release_oldest(struct area *area) {
-  struct ssr_block block = area->cells[area->read].block;
-  area->read = advance(area, area->read, 1);
-  area->used--;
-  return block;
+/* Returns false if there's no memory. */
+static bool append(struct ssr *ssr, struct area *area, struct cell cell) {
+  if (area->used == area->cell_count && !add_cells(area)) return false;
+
+  area->cells[area->write] = cell;
+  area->write = advance(area, area->write, 1);
+  area->held += size_of(cell.span);
+  area->used++;
+  ssr->cells_used++;
+  return true;
+}
+
+/* Takes up to `most` blocks from the oldest cell. */
+static struct ssr_span release_oldest(struct ssr *ssr, struct area *area, uint32_t most) {
+  struct ssr_span *oldest = &area->cells[area->read].span;
+  struct ssr_span released = front_of(*oldest, most);
+  area->held -= size_of(released);
+  if (released.last < oldest->last) {
+    oldest->first = released.last + 1;
+  } else {
+    area->read = advance(area, area->read, 1);
+    area->used--;
+    ssr->cells_used--;
+  }
+
+  return released;
 }
 
 struct ssr *ssr_open(const uint32_t *area_sizes, size_t area_count) {
@@ -79,24 +110,26 @@ enum ssr_outcome ssr_record(struct ssr *ssr, size_t area_number, struct ssr_bloc
   struct area *area = &ssr->areas[area_number];
   enum ssr_outcome outcome = SSR_STORED;
 
-  if (area->used >= area->size) {
-    if (area->used > area->size || area->cells[area->read].is_protected) return SSR_REFUSED;
-    *overwritten = release_oldest(area);
+  if (area->held >= area->size) {
+    if (area->held > area->size || area->cells[area->read].is_protected) return SSR_REFUSED;
+    struct ssr_span oldest = release_oldest(ssr, area, 1);
+    *overwritten = (struct ssr_block){oldest.observation, oldest.first};
     outcome = SSR_OVERWROTE;
   }
 
-  if (area->used == area->cell_count && !add_cells(area)) return SSR_NO_MEMORY;
-  area->cells[area->write] = (struct cell){block, is_protected};
-  area->write = advance(area, area->write, 1);
-  area->used++;
-  return outcome;
+  struct cell *newest = area->used > 0 ? cell_at(area, area->used - 1) : NULL;
+  if (newest && newest->span.observation == block.observation &&
+      newest->span.last + 1 == block.index && newest->is_protected == is_protected) {
+    newest->span.last++;
+    area->held++;
+    return outcome;
+  }
+
+  struct cell cell = {{block.observation, block.index, block.index}, is_protected};
+  return append(ssr, area, cell) ? outcome : SSR_NO_MEMORY;
 }
 
-size_t ssr_count(const struct ssr *ssr) {
-  size_t count = 0;
-  for (size_t i = 0; i < ssr->area_count; i++) count += ssr->areas[i].used;
-  return count;
-}
+size_t ssr_count(const struct ssr *ssr) { return ssr->cells_used; }
 
 uint32_t ssr_count_area(const struct ssr *ssr, size_t area_number) {
   assert(area_number < ssr->area_count);
@@ -105,7 +138,7 @@ uint32_t ssr_count_area(const struct ssr *ssr, size_t area_number) {
 
 static void list_area(const struct area *area, ssr_visitor *visit, void *context) {
   for (uint32_t offset = 0; offset < area->used; offset++) {
-    visit(context, cell_at(area, offset)->block);
+    visit(context, cell_at(area, offset)->span);
   }
 }
 
@@ -118,66 +151,89 @@ void ssr_list_area(const struct ssr *ssr, size_t area_number, ssr_visitor *visit
   list_area(&ssr->areas[area_number], visit, context);
 }
 
-static int compare_blocks(const void *left, const void *right) {
-  const struct ssr_block *a = left, *b = right;
-  if (a->observation != b->observation) return a->observation < b->observation ? -1 : 1;
-  return (a->index > b->index) - (a->index < b->index);
+/* Whether all of `a` comes before all of `b`, by observation and then by index. */
+static bool precedes(const struct ssr_span *a, const struct ssr_span *b) {
+  return a->observation != b->observation ? a->observation < b->observation : a->last < b->first;
 }
 
-void ssr_erase(struct ssr *ssr, struct ssr_block *blocks, size_t count) {
-  if (count == 0) return;
-  qsort(blocks, count, sizeof *blocks, compare_blocks);
+static int compare_spans(const void *a, const void *b) { return precedes(b, a) - precedes(a, b); }
+
+/* Counts the `sorted` spans that precede `span`. */
+static size_t count_before(const struct ssr_span *sorted, size_t count, struct ssr_span span) {
+  size_t low = 0, high = count;
+  while (low < high) {
+    size_t middle = low + (high - low) / 2;
+    if (precedes(&sorted[middle], &span)) {
+      low = middle + 1;
+    } else {
+      high = middle;
+    }
+  }
+
+  return low;
+}
+
+/* Appends the pieces of a cell that lie between the `sorted` spans. */
+static bool append_remains(struct ssr *ssr, struct area *area, struct cell cell,
+                           const struct ssr_span *sorted, size_t count) {
+  size_t at = count_before(sorted, count, cell.span);
+  for (; at < count && !precedes(&cell.span, &sorted[at]); at++) {
+    if (cell.span.first < sorted[at].first) {
+      struct cell piece = cell;
+      piece.span.last = sorted[at].first - 1;
+      if (!append(ssr, area, piece)) return false;
+    }
+
+    if (sorted[at].last >= cell.span.last) return true;
+    cell.span.first = sorted[at].last + 1;
+  }
+
+  return append(ssr, area, cell);
+}
+
+/* A cell may split, so each in turn is taken from the read position and written back. */
+static bool erase_from(struct ssr *ssr, struct area *area, const struct ssr_span *sorted,
+                       size_t count) {
+  for (uint32_t left = area->used; left > 0; left--) {
+    struct cell cell = area->cells[area->read];
+    release_oldest(ssr, area, size_of(cell.span));
+    if (!append_remains(ssr, area, cell, sorted, count)) return false;
+  }
+
+  return true;
+}
+
+bool ssr_erase(struct ssr *ssr, struct ssr_span *spans, size_t count) {
+  if (count == 0) return true;
+  qsort(spans, count, sizeof *spans, compare_spans);
 
   for (size_t i = 0; i < ssr->area_count; i++) {
-    struct area *area = &ssr->areas[i];
-    uint32_t kept = 0;
-    for (uint32_t offset = 0; offset < area->used; offset++) {
-      struct cell cell = *cell_at(area, offset);
-      if (!bsearch(&cell.block, blocks, count, sizeof *blocks, compare_blocks)) {
-        *cell_at(area, kept++) = cell;
-      }
-    }
-
-    area->used = kept;
-    area->write = advance(area, area->read, kept);
+    if (!erase_from(ssr, &ssr->areas[i], spans, count)) return false;
   }
+
+  return true;
 }
 
-bool ssr_resize(struct ssr *ssr, size_t area_number, uint32_t size,
-                const struct ssr_block *overwritten, size_t count) {
-  assert(area_number < ssr->area_count);
+bool ssr_resize(struct ssr *ssr, size_t area_number, uint32_t size, struct ssr_span *overwritten,
+                size_t count) {
+  assert(area_number < ssr->area_count && size >= 1);
   struct area *area = &ssr->areas[area_number];
-  assert(size >= 1 && count <= area->used);
+  area->size = size;
+  if (count == 0) return true;
 
-  uint32_t used = area->used - (uint32_t)count;
-  struct area resized = {.size = size, .cell_count = used > 0 ? used : 1};
-  resized.cells = malloc(resized.cell_count * sizeof(struct cell));
-  if (!resized.cells) return false;
-
-  size_t next = 0;
-  for (uint32_t offset = 0; offset < area->used; offset++) {
-    const struct cell *cell = cell_at(area, offset);
-    if (next < count && compare_blocks(&cell->block, &overwritten[next]) == 0) {
-      next++;
-    } else {
-      assert(resized.used < used);
-      resized.cells[resized.used++] = *cell;
-    }
-  }
-
-  resized.write = advance(&resized, 0, used);
-  free(area->cells);
-  *area = resized;
-  return true;
+  qsort(overwritten, count, sizeof *overwritten, compare_spans);
+  return erase_from(ssr, area, overwritten, count);
 }
 
 void ssr_play_back(struct ssr *ssr, uint32_t capacity, ssr_visitor *send, void *context) {
   for (size_t i = 0; i < ssr->area_count; i++) {
     struct area *area = &ssr->areas[i];
-    area->in_flight = area->used < capacity ? area->used : capacity;
+    area->in_flight = area->held < capacity ? area->held : capacity;
     capacity -= area->in_flight;
-    for (uint32_t offset = 0; offset < area->in_flight; offset++) {
-      send(context, cell_at(area, offset)->block);
+    for (uint32_t offset = 0, left = area->in_flight; left > 0; offset++) {
+      struct ssr_span span = front_of(cell_at(area, offset)->span, left);
+      send(context, span);
+      left -= size_of(span);
     }
   }
 }
@@ -188,8 +244,12 @@ void ssr_acknowledge(struct ssr *ssr, const bool *acknowledged, size_t count, ss
   for (size_t i = 0; i < ssr->area_count; i++) {
     struct area *area = &ssr->areas[i];
     assert(area->in_flight <= count - first_slot);
-    for (uint32_t n = 0; n < area->in_flight && acknowledged[first_slot + n]; n++) {
-      erased(context, release_oldest(area));
+    uint32_t passed = 0;
+    while (passed < area->in_flight && acknowledged[first_slot + passed]) passed++;
+    while (passed > 0) {
+      struct ssr_span span = release_oldest(ssr, area, passed);
+      erased(context, span);
+      passed -= size_of(span);
     }
 
     first_slot += area->in_flight;

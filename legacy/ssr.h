@@ -20,12 +20,22 @@ struct ssr_block {
   uint32_t index; /* Its place in the observation, from 0. */
 };
 
+/* Neighboring blocks of one observation, by their indexes. An area keeps one label for them all. */
+struct ssr_span {
+  uint32_t observation;
+  uint32_t first;
+  uint32_t last;
+};
+
 enum ssr_outcome { SSR_STORED, SSR_OVERWROTE, SSR_REFUSED, SSR_NO_MEMORY };
 
-/* Receives each of the blocks that a call reports, along with the caller's context. */
-typedef void ssr_visitor(void *context, struct ssr_block block);
+/* Receives each of the spans that a call reports, along with the caller's context. */
+typedef void ssr_visitor(void *context, struct ssr_span span);
 
-/* Every size has to be at least 1. Returns NULL if there isn't enough memory. */
+/*
+ * Every size has to be at least 1. Returns NULL if there isn't enough memory. A later call that runs
+ * out may stop halfway, so close the model then.
+ */
 struct ssr *ssr_open(const uint32_t *area_sizes, size_t area_count);
 void ssr_close(struct ssr *ssr);
 
@@ -37,7 +47,7 @@ void ssr_close(struct ssr *ssr);
 enum ssr_outcome ssr_record(struct ssr *ssr, size_t area_number, struct ssr_block block,
                             bool is_protected, struct ssr_block *overwritten);
 
-/* Returns how many blocks are stored, in all of the areas. */
+/* Returns how many spans are stored, in all of the areas. */
 size_t ssr_count(const struct ssr *ssr);
 
 /* Reports every stored block, an area at a time and oldest first. */
@@ -48,19 +58,19 @@ uint32_t ssr_count_area(const struct ssr *ssr, size_t area_number);
 void ssr_list_area(const struct ssr *ssr, size_t area_number, ssr_visitor *visit, void *context);
 
 /*
- * Erases the listed blocks, wherever they are and even if they're protected. Later blocks move up
- * to close the gaps, and the write position moves back with them. This reorders `blocks`.
+ * Erases the listed blocks, wherever they are and even if they're protected. The gaps are closed, so
+ * their room can be used at once. This reorders `spans`, which mustn't overlap. Returns false if
+ * there isn't enough memory.
  */
-void ssr_erase(struct ssr *ssr, struct ssr_block *blocks, size_t count);
+bool ssr_erase(struct ssr *ssr, struct ssr_span *spans, size_t count);
 
 /*
- * Gives an area a new size, of at least 1, and drops the `overwritten` blocks, which have to be some
- * of its own, oldest first. The caller picks them, since the model doesn't know what has been
- * delivered. The others stay in order, even if they don't fit. Returns false, and changes nothing,
- * if there isn't enough memory.
+ * Gives an area a new size, of at least 1, and drops its `overwritten` blocks as ssr_erase would.
+ * The caller picks them, since the model doesn't know what has been delivered. The others stay in
+ * order, even if they don't fit.
  */
-bool ssr_resize(struct ssr *ssr, size_t area_number, uint32_t size,
-                const struct ssr_block *overwritten, size_t count);
+bool ssr_resize(struct ssr *ssr, size_t area_number, uint32_t size, struct ssr_span *overwritten,
+                size_t count);
 
 /*
  * The old playback decision. Sends up to `capacity` blocks, taking the areas in order, and each

@@ -1,5 +1,5 @@
 import ./mission { Block }
-import ./recorder { Span }
+import ./spans { Span, pack }
 
 // Reads a list such as "0.0 0.1 2.0", where each word is an observation's number and a block's.
 pub fn blocks(labels: Str) -> List<Block> {
@@ -10,3 +10,5 @@ pub fn blocks(labels: Str) -> List<Block> {
 }
 
 pub fn span(observation: u32, first: u32, last: u32) -> Span { Span { observation, first, last } }
+
+pub fn packed(labels: Str) -> List<Span> { pack(blocks(labels)) }

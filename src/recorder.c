@@ -40,13 +40,14 @@ static StetOutcome recorder_check_room(int64_t bytes, StetOutcome ok(void)) {
 
 static struct ssr *model(Recorder *self) { return (struct ssr *)self; }
 
-static void collect(void *list, struct ssr_block block) {
-  BlockList *blocks = list;
-  blocks->data[blocks->size++] = (Block){.observation = block.observation, .index = block.index};
+static void collect(void *list, struct ssr_span span) {
+  SpanList *spans = list;
+  spans->data[spans->size++] =
+      (Span){.observation = span.observation, .first = span.first, .last = span.last};
 }
 
-static StetOutcome answer(BlockList blocks, StetOutcome ok(BlockList result)) {
-  return can_pass(blocks.size * sizeof(Block)) ? ok(blocks) : out_of_memory();
+static StetOutcome answer(SpanList spans, StetOutcome ok(SpanList result)) {
+  return can_pass(spans.size * sizeof(Span)) ? ok(spans) : out_of_memory();
 }
 
 static StetOutcome recorder_Recorder_open(U32List area_sizes, StetOutcome ok(Recorder *result)) {
@@ -63,8 +64,7 @@ static void add_to_spans(SpanList *spans, struct ssr_block block) {
   if (span && span->observation == block.observation && span->last + 1 == block.index) {
     span->last = block.index;
   } else {
-    spans->data[spans->size++] =
-        (Span){.observation = block.observation, .first = block.index, .last = block.index};
+    collect(spans, (struct ssr_span){block.observation, block.index, block.index});
   }
 }
 
@@ -88,8 +88,8 @@ static StetOutcome recorder_Recorder_record(Recorder *self, int64_t area, uint32
   return can_pass(recording.overwritten.size * sizeof(Span)) ? ok(recording) : out_of_memory();
 }
 
-static StetOutcome recorder_Recorder_contents(Recorder *self, StetOutcome ok(BlockList result)) {
-  BlockList held = {.data = allocate(ssr_count(model(self)) * sizeof(Block))};
+static StetOutcome recorder_Recorder_contents(Recorder *self, StetOutcome ok(SpanList result)) {
+  SpanList held = {.data = allocate(ssr_count(model(self)) * sizeof(Span))};
   if (!held.data) return out_of_memory();
 
   ssr_list(model(self), collect, &held);
@@ -97,8 +97,8 @@ static StetOutcome recorder_Recorder_contents(Recorder *self, StetOutcome ok(Blo
 }
 
 static StetOutcome recorder_Recorder_area_contents(Recorder *self, int64_t area,
-                                                   StetOutcome ok(BlockList result)) {
-  BlockList held = {.data = allocate(ssr_count_area(model(self), area) * sizeof(Block))};
+                                                   StetOutcome ok(SpanList result)) {
+  SpanList held = {.data = allocate(ssr_count_area(model(self), area) * sizeof(Span))};
   if (!held.data) return out_of_memory();
 
   ssr_list_area(model(self), area, collect, &held);
@@ -106,34 +106,38 @@ static StetOutcome recorder_Recorder_area_contents(Recorder *self, int64_t area,
 }
 
 // Returns NULL if there's no room.
-static struct ssr_block *labels_of(BlockList blocks) {
-  struct ssr_block *labels = allocate(blocks.size * sizeof *labels);
-  for (size_t i = 0; labels && i < blocks.size; i++) {
-    labels[i] = (struct ssr_block){blocks.data[i].observation, blocks.data[i].index};
+static struct ssr_span *labels_of(SpanList spans) {
+  struct ssr_span *labels = allocate(spans.size * sizeof *labels);
+  for (size_t i = 0; labels && i < spans.size; i++) {
+    Span span = spans.data[i];
+    labels[i] = (struct ssr_span){span.observation, span.first, span.last};
   }
 
   return labels;
 }
 
-static StetOutcome recorder_Recorder_erase(Recorder *self, BlockList blocks, StetOutcome ok(void)) {
-  struct ssr_block *labels = labels_of(blocks);
-  if (!labels) return out_of_memory();
-
-  ssr_erase(model(self), labels, blocks.size);
-  return ok();
+static StetOutcome recorder_Recorder_erase(Recorder *self, SpanList spans, StetOutcome ok(void)) {
+  struct ssr_span *labels = labels_of(spans);
+  bool fits = labels && ssr_erase(model(self), labels, spans.size);
+  return fits && has_room(0) ? ok() : out_of_memory();
 }
 
 static StetOutcome recorder_Recorder_resize(Recorder *self, int64_t area, uint32_t size,
-                                            BlockList overwritten, StetOutcome ok(void)) {
-  struct ssr_block *labels = labels_of(overwritten);
+                                            SpanList overwritten, StetOutcome ok(void)) {
+  struct ssr_span *labels = labels_of(overwritten);
   bool fits = labels && ssr_resize(model(self), area, size, labels, overwritten.size);
   return fits && has_room(0) ? ok() : out_of_memory();
 }
 
-static StetOutcome recorder_Recorder_play_back(Recorder *self, uint32_t capacity,
-                                               StetOutcome ok(BlockList result)) {
+// A contact has no more spans than slots, and no more than are on board.
+static Span *allocate_for_contact(Recorder *self, size_t slots) {
   size_t held = ssr_count(model(self));
-  BlockList sent = {.data = allocate((capacity < held ? capacity : held) * sizeof(Block))};
+  return allocate((slots < held ? slots : held) * sizeof(Span));
+}
+
+static StetOutcome recorder_Recorder_play_back(Recorder *self, uint32_t capacity,
+                                               StetOutcome ok(SpanList result)) {
+  SpanList sent = {.data = allocate_for_contact(self, capacity)};
   if (!sent.data) return out_of_memory();
 
   ssr_play_back(model(self), capacity, collect, &sent);
@@ -141,8 +145,8 @@ static StetOutcome recorder_Recorder_play_back(Recorder *self, uint32_t capacity
 }
 
 static StetOutcome recorder_Recorder_acknowledge(Recorder *self, BoolList acknowledged,
-                                                 StetOutcome ok(BlockList result)) {
-  BlockList erased = {.data = allocate(acknowledged.size * sizeof(Block))};
+                                                 StetOutcome ok(SpanList result)) {
+  SpanList erased = {.data = allocate_for_contact(self, acknowledged.size)};
   if (!erased.data) return out_of_memory();
 
   ssr_acknowledge(model(self), acknowledged.data, acknowledged.size, collect, &erased);

@@ -1,20 +1,13 @@
 // The older C model of the recorder. recorder.c answers this port by calling legacy/ssr.c, whose
 // header describes each operation. Nothing is proved about the C code.
 import ./mission { Block, Count }
+import ./spans { Span }
 
 pub foreign type Recorder
 
 pub data OutOfMemory {}
 
-// Neighboring blocks of one observation, by their indexes.
-pub data Span { observation: u32, first: u32, last: u32 } where first <= last
-
-pub spec fn Span.has(self, block: Block) -> Bool {
-  block.observation == @observation and @first <= block.index <= @last
-}
-
-// The observation's first `stored` blocks went in, and the rest were refused. What they overwrote
-// comes in spans, since an observation that's larger than its area overwrites most of itself.
+// The observation's first `stored` blocks went in, and the rest were refused.
 pub data Recording { stored: u32, overwritten: List<Span> }
 
 pub spec fn Recording.overwrote(self, block: Block) -> Bool {
@@ -32,7 +25,7 @@ const short_list_bytes = 16 * 1024
 
 // The sizes in C of the items that are passed.
 pub const count_bytes = 4
-pub const block_bytes = 8
+pub const span_bytes = 12
 pub const flag_bytes = 1
 
 // After a call has run out of memory, its recorder is only good for dropping.
@@ -49,12 +42,12 @@ pub port Recorders {
     is_protected: Bool,
   ) -> Recording fails OutOfMemory
 
-  Recorder.contents(self) readonly -> List<Block> fails OutOfMemory
-  Recorder.area_contents(self, area: Size) readonly -> List<Block> fails OutOfMemory
-  Recorder.erase(edit self, blocks: [Block]) fails OutOfMemory
-  Recorder.resize(edit self, area: Size, size: Count, overwritten: [Block]) fails OutOfMemory
+  Recorder.contents(self) readonly -> List<Span> fails OutOfMemory
+  Recorder.area_contents(self, area: Size) readonly -> List<Span> fails OutOfMemory
+  Recorder.erase(edit self, spans: [Span]) fails OutOfMemory
+  Recorder.resize(edit self, area: Size, size: Count, overwritten: [Span]) fails OutOfMemory
 
   // The old version's decisions. They return the blocks that were sent, and those that were erased.
-  Recorder.play_back(edit self, capacity: u32) -> List<Block> fails OutOfMemory
-  Recorder.acknowledge(edit self, acknowledged: [Bool]) -> List<Block> fails OutOfMemory
+  Recorder.play_back(edit self, capacity: u32) -> List<Span> fails OutOfMemory
+  Recorder.acknowledge(edit self, acknowledged: [Bool]) -> List<Span> fails OutOfMemory
 }

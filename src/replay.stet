@@ -6,8 +6,9 @@ import ./ledger {
 }
 import ./mission { Block, Contact, Event, Mission, Observation, Resize }
 import ./planner
-import ./recorder { Recorder, Span, block_bytes, check_room_for, count_bytes, flag_bytes }
+import ./recorder { Recorder, check_room_for, count_bytes, flag_bytes, span_bytes }
 import ./resizing
+import ./spans { Span, blocks_of, pack, unpack }
 import ./timing
 
 // Both versions record through the C model. They differ only in what they do during a contact.
@@ -107,7 +108,7 @@ pub fn run(mission: Mission, version: Version) -> Outcome {
 
   // The run ends with an audit.
   claim if succeeds {
-    last Recorder.contents returned contents and result.ledger.agrees_with(contents)
+    last Recorder.contents returned contents and result.ledger.agrees_with(blocks_of(contents))
   }
 
   check_room_for(mission.areas.size, count_bytes)
@@ -211,10 +212,13 @@ spec fn is_playback_of(playback: Playback, contact: Contact) -> Bool {
 }
 
 fn audited_contents(recorder: Recorder, ledger: Ledger) -> List<Block> {
-  claim if succeeds { last Recorder.contents returned listed and listed == result }
+  claim if succeeds {
+    last Recorder.contents returned listed and blocks_of(listed) == result
+  }
+
   claim if succeeds { ledger.agrees_with(result) }
 
-  contents = recorder.contents()
+  contents = unpack(recorder.contents())
   ledger.audit(contents)
   contents
 }
@@ -292,11 +296,11 @@ fn resize_area(edit recorder: Recorder, edit ledger: Ledger, resize: Resize) -> 
     known == old ledger
       and size == resize.size
       and last Recorder.area_contents returned listed
-      and listed == held
+      and blocks_of(listed) == held
   }
 
   claim before Recorder.resize(_, _, _, dropped) {
-    last resizing.blocks_to_overwrite returned chosen and chosen == dropped
+    last resizing.blocks_to_overwrite returned chosen and chosen == blocks_of(dropped)
   }
 
   // The chosen blocks leave the recorder, and every other block is left as it was.
@@ -313,7 +317,7 @@ fn resize_area(edit recorder: Recorder, edit ledger: Ledger, resize: Resize) -> 
   // No block outside the area changes, and none at all if what the area holds fits.
   claim if succeeds {
     last Recorder.area_contents returned held and every block: Block {
-      if held.size <= resize.size or not held.has(block) {
+      if blocks_of(held).size <= resize.size or not blocks_of(held).has(block) {
         ledger.state(block) == (old ledger).state(block)
       }
     }
@@ -322,10 +326,11 @@ fn resize_area(edit recorder: Recorder, edit ledger: Ledger, resize: Resize) -> 
   // Protected blocks never make a resize stop the run.
   claim never fails Violation.overwrote_protected
 
-  held = recorder.area_contents(resize.area)
+  held = unpack(recorder.area_contents(resize.area))
   overwritten = resizing.blocks_to_overwrite(ledger, held, resize.size)
-  check_room_for(overwritten.size, block_bytes)
-  recorder.resize(resize.area, resize.size, overwritten)
+  packed = pack(overwritten)
+  check_room_for(packed.size, span_bytes)
+  recorder.resize(resize.area, resize.size, packed)
   for at, block in overwritten {
     invariant every other: Block {
       if overwritten[..at].has(other) {
@@ -352,11 +357,11 @@ fn old_contact(edit recorder: Recorder, edit ledger: Ledger, contact: Contact) -
   claim before Recorder.play_back(_, capacity) {
     capacity == contact.capacity
       and last Recorder.contents returned contents
-      and (old ledger).agrees_with(contents)
+      and (old ledger).agrees_with(blocks_of(contents))
   }
 
   claim before Ledger.enter_contact(_, _, sent) {
-    last Recorder.play_back returned played and played == sent
+    last Recorder.play_back returned played and blocks_of(played) == sent
   }
 
   claim before Recorder.acknowledge(_, flags) {
@@ -364,10 +369,10 @@ fn old_contact(edit recorder: Recorder, edit ledger: Ledger, contact: Contact) -
   }
 
   _ = audited_contents(recorder, ledger)
-  sent = recorder.play_back(contact.capacity)
+  sent = unpack(recorder.play_back(contact.capacity))
   (acknowledged, playback) = transmit(edit ledger, contact, sent)
   check_room_for(acknowledged.size, flag_bytes)
-  for block in recorder.acknowledge(acknowledged) { ledger.enter_erasure(block) }
+  for block in unpack(recorder.acknowledge(acknowledged)) { ledger.enter_erasure(block) }
   playback
 }
 
@@ -383,7 +388,7 @@ fn new_contact(edit recorder: Recorder, edit ledger: Ledger, contact: Contact) -
     known == old ledger
       and capacity == contact.capacity
       and last Recorder.contents returned listed
-      and listed == contents
+      and blocks_of(listed) == contents
       and known.agrees_with(contents)
   }
 
@@ -419,12 +424,13 @@ fn new_contact(edit recorder: Recorder, edit ledger: Ledger, contact: Contact) -
 // The C model erases whatever it's told to, so this is the only place that tells it.
 fn erase_delivered(edit recorder: Recorder, ledger: Ledger, sent: [Block]) -> List<Block> {
   claim before Recorder.erase(_, erased) {
-    every block in erased { ledger.is_delivered(block) }
+    every block in blocks_of(erased) { ledger.is_delivered(block) }
   }
 
   finished = planner.blocks_to_erase(ledger, sent)
-  check_room_for(finished.size, block_bytes)
-  recorder.erase(finished)
+  packed = pack(finished)
+  check_room_for(packed.size, span_bytes)
+  recorder.erase(packed)
   finished
 }
 

@@ -1,4 +1,4 @@
-import ./helpers { blocks, span }
+import ./helpers { packed, span }
 import ./ledger { Tally, Violation }
 import ./mission { Count }
 import ./mission_file { parse }
@@ -175,12 +175,12 @@ test "room that's never used changes nothing" (drawn: List<Step>) {
 const one_miss = "area a 4\nobserve first a 2 protected\nobserve second a 1\ncontact north 1 missed"
 
 test "a recorder that sends too much is caught" {
-  Recorders.play_back.answer_next(blocks("0.0 0.1"))
+  Recorders.play_back.answer_next(packed("0.0 0.1"))
   expect run(parse(one_miss), :legacy) fails Violation.over_capacity
 }
 
 test "a recorder that erases an unacknowledged block is caught" {
-  Recorders.acknowledge.answer_next(blocks("0.0"))
+  Recorders.acknowledge.answer_next(packed("0.0"))
   expect run(parse(one_miss), :legacy) fails Violation.erased_undelivered
 }
 
@@ -211,18 +211,18 @@ test "a recorder that keeps a block that a resize overwrote is caught" {
 }
 
 test "a recorder that drops a block and says nothing is caught" {
-  Recorders.contents.answer_next(blocks("0.0 0.1"))
+  Recorders.contents.answer_next(packed("0.0 0.1"))
   expect run(parse(one_miss), :legacy) fails Violation.wrong_contents
 }
 
 test "a recorder whose contents are wrong at one contact is caught, though they're right again later" {
-  Recorders.contents.answer_next(blocks("0.0 0.1 1.0"))
-  Recorders.contents.answer_next(blocks(each("0.0 0.1", "0.0 0.1 0.1", "0.0 0.1 1.0 2.0")))
+  Recorders.contents.answer_next(packed("0.0 0.1 1.0"))
+  Recorders.contents.answer_next(packed(each("0.0 0.1", "0.0 0.1 0.1", "0.0 0.1 1.0 2.0")))
   expect run(parse("{one_miss}\ncontact south 3"), each(Version.all)) fails Violation.wrong_contents
 }
 
 test "a recorder that drops a block after the last contact is caught" {
-  Recorders.contents.answer_next(blocks("0.0 0.1 1.0"))
-  Recorders.contents.answer_next(blocks("0.0 0.1"))
+  Recorders.contents.answer_next(packed("0.0 0.1 1.0"))
+  Recorders.contents.answer_next(packed("0.0 0.1"))
   expect run(parse(one_miss), each(Version.all)) fails Violation.wrong_contents
 }

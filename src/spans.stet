@@ -1,0 +1,74 @@
+// Blocks go to and from the C model in spans, so that a contact needn't handle each one on board.
+import ./mission { Block }
+
+// Neighboring blocks of one observation, by their indexes.
+pub data Span { observation: u32, first: u32, last: u32 } where first <= last
+
+pub fn Span.of_one(block: Block) -> Span {
+  Span { observation: block.observation, first: block.index, last: block.index }
+}
+
+pub fn Span.size(self) -> Int { Int(@last) - @first + 1 }
+
+pub spec fn Span.has(self, block: Block) -> Bool {
+  block.observation == @observation and @first <= block.index <= @last
+}
+
+pub spec fn Span.blocks(self) -> [Block] {
+  claim result.size == @size()
+  claim every at, block in result {
+    block.observation == @observation and block.index == @first + at
+  }
+
+  claim every block: Block { result.has(block) == @has(block) }
+  decreases @last
+
+  earlier = if @first < @last { Span { ..self, last: @last - 1 }.blocks() } else { [] }
+  earlier + [Block { observation: @observation, index: @last }]
+}
+
+pub spec fn blocks_of(spans: [Span]) -> [Block] {
+  claim result.size == spans.sum(span => span.size())
+  claim every block: Block {
+    result.has(block) == any span in spans { span.has(block) }
+  }
+
+  last = spans.last() else return []
+  blocks_of(spans[..spans.size - 1]) + last.blocks()
+}
+
+pub fn unpack(spans: [Span]) -> List<Block> {
+  claim result == blocks_of(spans)
+
+  var blocks = List<Block>()
+  for at, span in spans {
+    invariant blocks == blocks_of(spans[..at])
+
+    for index in Int(span.first)..Int(span.last) + 1 {
+      invariant blocks == blocks_of(spans[..at]) + span.blocks()[..index - span.first]
+
+      blocks.push(Block { observation: span.observation, index: u32(index) })
+    }
+  }
+
+  blocks
+}
+
+pub fn pack(blocks: [Block]) -> List<Span> {
+  claim blocks_of(result) == blocks
+
+  var spans = List<Span>()
+  for at, block in blocks {
+    invariant blocks_of(spans) == blocks[..at]
+
+    if spans.last() is some(span)
+        and span.observation == block.observation
+        and Int(span.last) + 1 == block.index {
+      spans[spans.size - 1] = Span { ..span, last: block.index }
+    } else {
+      spans.push(Span.of_one(block))
+    }
+  }
+
+  spans
+}
