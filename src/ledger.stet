@@ -3,6 +3,7 @@
 part audit_proof
 
 import ./mission { Block, Contact, Count, Observation }
+import ./spans { Span, blocks_of, unpack }
 
 // A block that's `acknowledged` still takes up room, and one that's `erased` no longer does.
 pub table State | is_aboard: Bool | is_delivered: Bool | is_lost: Bool {
@@ -174,6 +175,24 @@ pub fn Ledger.is_protected(self, block: Block) -> Bool {
   @accounts.get(block.observation) is some(account) and account.is_protected
 }
 
+// Returns none unless all of the span's blocks were recorded.
+fn Ledger.states_in(self, span: Span) -> [State]? {
+  account = try @accounts.get(span.observation)
+  if span.last < account.blocks.size {
+    account.blocks[span.first..Int(span.last) + 1]
+  } else {
+    none
+  }
+}
+
+// This reads all that's on board at every contact. Unlike `all`, `count` is vectorized.
+simd fn Ledger.is_all_aboard(self, span: Span) -> Bool {
+  claim result == every block in span.blocks() { @is_aboard(block) }
+
+  states = @states_in(span) else return false
+  states.count(state => state is :waiting | :acknowledged) == states.size
+}
+
 // Opens the next account. The observation's first `stored` blocks are on board.
 pub fn Ledger.enter_observation(edit self, observation: Observation, stored: u32) {
   claim fails == (stored > observation.size)
@@ -315,43 +334,45 @@ pub spec fn is_acknowledged(contact: Contact, sent: [Block], block: Block) -> Bo
 }
 
 // Checks that the recorder holds just the blocks that are on board by this account, once each.
-pub fn Ledger.audit(self, contents: [Block]) {
-  claim succeeds == @agrees_with(contents)
+pub fn Ledger.audit(self, contents: [Span]) {
+  claim succeeds == @agrees_with(blocks_of(contents))
 
-  proof counting_is_enough(self, contents)
-  if contents.size != @blocks_aboard
+  proof counting_is_enough(self, blocks_of(contents))
+  if contents.sum(span => span.size()) != @blocks_aboard
       or has_repeats(contents)
-      or not contents.all(block => @is_aboard(block)) {
+      or not contents.all(span => @is_all_aboard(span)) {
     fail Violation.wrong_contents
   }
 }
 
 // The recorder lists each observation's blocks together and in order, which shows that none is
 // repeated at far less cost than a set of them all.
-fn has_repeats(blocks: [Block]) -> Bool {
-  claim result != blocks.all_distinct(block => block)
+fn has_repeats(spans: [Span]) -> Bool {
+  claim result != blocks_of(spans).all_distinct(block => block)
 
-  not is_grouped_in_order(blocks) and Set.of(blocks).size != blocks.size
+  if is_grouped_in_order(spans) { return false }
+  blocks = unpack(spans)
+  Set.of(blocks).size != blocks.size
 }
 
-fn is_grouped_in_order(blocks: [Block]) -> Bool {
-  claim if result { blocks.all_distinct(block => block) }
+fn is_grouped_in_order(spans: [Span]) -> Bool {
+  claim if result { blocks_of(spans).all_distinct(block => block) }
 
   var seen = Set<u32>()
-  for at, block in blocks {
-    // A block is new if its observation is.
-    invariant every earlier in blocks[..at] { seen.has(earlier.observation) }
+  for at, span in spans {
+    invariant blocks_of(spans[..at]).all_distinct(block => block)
 
-    // It's also new if it has a higher index than the last.
+    // A span's blocks are new if its observation is.
+    invariant every earlier in spans[..at] { seen.has(earlier.observation) }
+
+    // They're also new if it starts after the last one ends.
     invariant every i in 0..at {
-      if blocks[i].observation == blocks[at - 1].observation {
-        blocks[i].index <= blocks[at - 1].index
-      }
+      if spans[i].observation == spans[at - 1].observation { spans[i].last <= spans[at - 1].last }
     }
 
-    if at > 0 and blocks[at - 1].observation == block.observation {
-      if block.index <= blocks[at - 1].index { return false }
-    } else if not seen.add(block.observation) {
+    if at > 0 and spans[at - 1].observation == span.observation {
+      if span.first <= spans[at - 1].last { return false }
+    } else if not seen.add(span.observation) {
       return false
     }
   }

@@ -1,4 +1,4 @@
-import ./helpers { blocks }
+import ./helpers { blocks, packed, span }
 import ./mission { Count, Slots }
 
 const routine = Block { observation: 0, index: 0 }
@@ -44,17 +44,33 @@ test "an entry that breaks a rule is refused, and changes nothing" {
 }
 
 test "the audit finds a block that's missing, repeated or shouldn't be there" {
-  sample().audit(blocks("1.0 0.0"))
+  sample().audit(packed("1.0 0.0"))
   wrong = each("0.0", "0.0 0.0", "0.0 1.1", "0.0 1.0 1.0", "0.0 1.0 2.0")
-  expect sample().audit(blocks(wrong)) fails :wrong_contents
+  expect sample().audit(packed(wrong)) fails :wrong_contents
 }
 
 test "the audit takes the blocks in any order, and finds a repeat wherever it is" {
   var ledger = sample()
   ledger.enter_observation(Observation { name: "c", area: 0, size: 2, is_protected: false }, 2)
-  ledger.audit(blocks(each("0.0 1.0 2.0 2.1", "2.1 2.0 1.0 0.0", "2.0 0.0 2.1 1.0")))
+  ledger.audit(packed(each("0.0 1.0 2.0 2.1", "2.1 2.0 1.0 0.0", "2.0 0.0 2.1 1.0")))
   wrong = each("0.0 1.0 2.0 2.0", "2.0 0.0 1.0 2.0", "0.0 2.0 2.1 2.0")
-  expect ledger.audit(blocks(wrong)) fails :wrong_contents
+  expect ledger.audit(packed(wrong)) fails :wrong_contents
+}
+
+test "the audit looks at every block of a long span" {
+  var ledger = Ledger()
+  ledger.enter_observation(Observation { name: "a", area: 0, size: 100, is_protected: false }, 100)
+  gone = u32(each(1..99))
+  ledger.enter_overwrite(Block { observation: 0, index: gone })
+  ledger.audit([span(0, 0, gone - 1), span(0, gone + 1, 99)])
+  expect ledger.audit([span(0, 0, 98)]) fails :wrong_contents
+  expect ledger.audit([span(0, 0, gone - 1), span(0, gone + 2, 100)]) fails :wrong_contents
+}
+
+test "the audit finds spans that overlap, though the count is right" {
+  var ledger = Ledger()
+  ledger.enter_observation(Observation { name: "a", area: 0, size: 6, is_protected: false }, 6)
+  expect ledger.audit([span(0, 0, 2), span(0, 2, 4)]) fails :wrong_contents
 }
 
 test "the total has every block under one heading" {

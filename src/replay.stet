@@ -211,14 +211,11 @@ spec fn is_playback_of(playback: Playback, contact: Contact) -> Bool {
     and playback.acknowledged == range_list(0, slots).count(at => contact.acknowledges(at + 1))
 }
 
-fn audited_contents(recorder: Recorder, ledger: Ledger) -> List<Block> {
-  claim if succeeds {
-    last Recorder.contents returned listed and blocks_of(listed) == result
-  }
+fn audited_contents(recorder: Recorder, ledger: Ledger) -> List<Span> {
+  claim if succeeds { last Recorder.contents returned listed and listed == result }
+  claim if succeeds { ledger.agrees_with(blocks_of(result)) }
 
-  claim if succeeds { ledger.agrees_with(result) }
-
-  contents = unpack(recorder.contents())
+  contents = recorder.contents()
   ledger.audit(contents)
   contents
 }
@@ -405,7 +402,8 @@ fn new_contact(edit recorder: Recorder, edit ledger: Ledger, contact: Contact) -
     }
   }
 
-  sent = planner.blocks_to_send(ledger, audited_contents(recorder, ledger), contact.capacity)
+  sent =
+    planner.blocks_to_send(ledger, unpack(audited_contents(recorder, ledger)), contact.capacity)
   (_, playback) = transmit(edit ledger, contact, sent)
   erased = erase_delivered(edit recorder, ledger, sent)
   for at, block in erased {
