@@ -185,12 +185,19 @@ fn Ledger.states_in(self, span: Span) -> [State]? {
   }
 }
 
-// This reads all that's on board at every contact. Unlike `all`, `count` is vectorized.
+// These two read all that's on board at every contact. Unlike `all`, `count` is vectorized.
 simd fn Ledger.is_all_aboard(self, span: Span) -> Bool {
   claim result == every block in span.blocks() { @is_aboard(block) }
 
   states = @states_in(span) else return false
   states.count(state => state is :waiting | :acknowledged) == states.size
+}
+
+pub simd fn Ledger.is_all_waiting(self, span: Span) -> Bool {
+  claim result == every block in span.blocks() { @state(block) == State.waiting }
+
+  states = @states_in(span) else return false
+  states.count(state => state == :waiting) == states.size
 }
 
 // Opens the next account. The observation's first `stored` blocks are on board.

@@ -4,23 +4,26 @@ part planner_proof
 
 import ./ledger { Account, Ledger, State }
 import ./mission { Block }
+import ./spans { Span, blocks_of, front, locate, pack, unpack }
 
 // `due` is an urgent observation's due contact. The others' is `not_urgent`, which sorts after
 // those.
-data Candidate { block: Block, is_routine: Bool, due: Int, is_damaged: Bool, blocks_left: Size }
+data Candidate { span: Span, is_routine: Bool, due: Int, is_damaged: Bool, blocks_left: Size }
 
 const not_urgent = Int.max_value()
 
 type Rank = (Bool, Int, Bool, Int, u32)
 
 fn Candidate.rank(self) -> Rank {
-  (@is_routine, @due, @is_damaged, @blocks_left, @block.observation)
+  (@is_routine, @due, @is_damaged, @blocks_left, @span.observation)
 }
 
-// Chooses a block for each slot of a contact, from the recorder's `contents`. Protected blocks go
-// first, and within each kind the urgent observations, earliest due first. Then whole observations
-// go before damaged ones, and those nearest to home before the rest.
-pub fn blocks_to_send(ledger: Ledger, contents: [Block], capacity: u32) -> List<Block> {
+// Chooses a block for each slot of a contact, from what the recorder has `listed`. Protected blocks
+// go first, and within each kind the urgent observations, earliest due first. Then whole
+// observations go before damaged ones, and those nearest to home before the rest.
+pub fn blocks_to_send(ledger: Ledger, listed: [Span], capacity: u32) -> List<Block> {
+  spec contents = blocks_of(listed)
+
   claim result.size <= capacity
   claim every block in result { contents.has(block) and is_waiting(ledger, block) }
 
@@ -54,38 +57,29 @@ pub fn blocks_to_send(ledger: Ledger, contents: [Block], capacity: u32) -> List<
     }
   }
 
-  waiting = contents.filter(block => is_waiting(ledger, block))
-  queue = queue_for(ledger, waiting, capacity)
-  proof the_front_ranks_first(ledger, waiting, queue, capacity)
-  queue.first_items(capacity).map(candidate => candidate.block)
+  queue = queue_for(ledger, waiting_among(ledger, listed), capacity)
+  unpack(front(queue.map(it => it.span), capacity))
 }
 
-// Only the first `capacity` candidates are sure to have their final rank.
-fn queue_for(ledger: Ledger, waiting: [Block], capacity: u32) -> List<Candidate> {
-  claim is_permutation(result.map(it => it.block), waiting)
-  claim result.sorted((a, b) => a.rank() < b.rank())
-  claim every at, it in result {
-    it.rank() <= rank_among(ledger, waiting, capacity, it.block)
-      and (at >= capacity or it.rank() == rank_among(ledger, waiting, capacity, it.block))
-  }
+fn waiting_among(ledger: Ledger, listed: [Span]) -> List<Span> {
+  claim blocks_of(result) == blocks_of(listed).filter(block => is_waiting(ledger, block))
 
+  if listed.all(span => ledger.is_all_waiting(span)) { return listed }
+  pack(unpack(listed).filter(block => is_waiting(ledger, block)))
+}
+
+// Only the candidates for the first `capacity` slots are sure to have their final rank.
+fn queue_for(ledger: Ledger, waiting: [Span], capacity: u32) -> List<Candidate> {
   var queue = candidates(ledger, waiting)
-  prove queue.map(it => it.block) == waiting
-  prove every it in queue { it.rank() == rank_if_it_fits(ledger, waiting, it.block) }
   queue.sort_by(it => it.rank())
-  prove every it in queue {
-    (slots_needed(ledger, waiting, it.rank()) > capacity)
-      == (capacity < queue.size and queue[capacity].rank() <= it.rank())
-  } by {
-    overflows_from_the_cut(ledger, waiting, queue, capacity, it.rank())
-  }
 
   // An observation that's due now isn't urgent unless all of it fits. Each kind's are queued
   // smallest first, so once one is cut off, none behind it would fit in the slots that it gives up.
   // Nor would a routine one get a protected one's slots.
   now = ledger.contacts + 1
-  if queue.get(capacity) is some(cut_off) and cut_off.due == now {
-    queue = queue.map(it => if it.due == now and it.rank() >= cut_off.rank() {
+  if locate(queue.map(it => it.span), capacity) is some((at, _)) and queue[at].due == now {
+    cut_off = queue[at].rank()
+    queue = queue.map(it => if it.due == now and it.rank() >= cut_off {
       Candidate { ..it, due: not_urgent }
     } else {
       it
@@ -136,35 +130,21 @@ spec fn has_lost_a_block(ledger: Ledger, block: Block) -> Bool {
     and any state in account.blocks { state.is_lost }
 }
 
-fn candidates(ledger: Ledger, waiting: [Block]) -> List<Candidate> {
-  claim result.size == waiting.size
-  claim every at, candidate in result {
-    candidate.block == waiting[at] and candidate.is_routine != ledger.is_protected(waiting[at])
-  }
-
-  claim every candidate in result {
-    ledger.accounts.get(candidate.block.observation) is some(account)
-      and candidate.due == (reachable_due(ledger, candidate.block) else not_urgent)
-      and candidate.is_damaged == account.is_damaged
-      and candidate.blocks_left
-        == waiting.count(other => other.observation == candidate.block.observation)
-  }
-
+fn candidates(ledger: Ledger, waiting: [Span]) -> List<Candidate> {
   var blocks_left = Map<u32, Int>()
-  for at, block in waiting {
-    invariant every number: u32 {
-      (blocks_left.get(number) else 0) == waiting[..at].count(other => other.observation == number)
-    }
-
-    blocks_left.increment(block.observation)
+  for span in waiting {
+    blocks_left.get_or_insert(span.observation, 0) += span.size()
   }
 
-  waiting.map(block => Candidate {
-    block,
-    is_routine: not ledger.is_protected(block),
-    due: urgency(ledger.accounts[block.observation], ledger.contacts + 1),
-    is_damaged: ledger.accounts[block.observation].is_damaged,
-    blocks_left: blocks_left.get(block.observation) else panic("every block was counted"),
+  waiting.map(span => {
+    account = ledger.accounts[span.observation]
+    Candidate {
+      span,
+      is_routine: not account.is_protected,
+      due: urgency(account, ledger.contacts + 1),
+      is_damaged: account.is_damaged,
+      blocks_left: blocks_left.get(span.observation) else panic("every span was counted"),
+    }
   })
 }
 

@@ -385,8 +385,8 @@ fn new_contact(edit recorder: Recorder, edit ledger: Ledger, contact: Contact) -
     known == old ledger
       and capacity == contact.capacity
       and last Recorder.contents returned listed
-      and blocks_of(listed) == contents
-      and known.agrees_with(contents)
+      and listed == contents
+      and known.agrees_with(blocks_of(contents))
   }
 
   claim before Ledger.enter_contact(_, _, sent) {
@@ -402,8 +402,7 @@ fn new_contact(edit recorder: Recorder, edit ledger: Ledger, contact: Contact) -
     }
   }
 
-  sent =
-    planner.blocks_to_send(ledger, unpack(audited_contents(recorder, ledger)), contact.capacity)
+  sent = planner.blocks_to_send(ledger, audited_contents(recorder, ledger), contact.capacity)
   (_, playback) = transmit(edit ledger, contact, sent)
   erased = erase_delivered(edit recorder, ledger, sent)
   for at, block in erased {

@@ -72,3 +72,36 @@ pub fn pack(blocks: [Block]) -> List<Span> {
 
   spans
 }
+
+// Returns the spans that have the first `count` blocks, or all of them if there aren't that many.
+pub fn front(spans: [Span], count: Size) -> List<Span> {
+  claim blocks_of(result) == blocks_of(spans).first_items(count)
+
+  (at, offset) = locate(spans, count) else return spans
+  var kept = copy spans[..at]
+  if offset > 0 {
+    kept.push(Span { ..spans[at], last: u32(spans[at].first + offset - 1) })
+  }
+
+  kept
+}
+
+// Finds which span has the block at this position among them all, and its position in that span.
+pub fn locate(spans: [Span], position: Size) -> (Size, Int)? {
+  claim (result is none) == (position >= blocks_of(spans).size)
+  claim if result is some((at, offset)) {
+    at < spans.size
+      and 0 <= offset < spans[at].size()
+      and blocks_of(spans[..at]).size + offset == position
+  }
+
+  var offset: Int = position
+  for at, span in spans {
+    invariant offset >= 0 and blocks_of(spans[..at]).size + offset == position
+
+    if offset < span.size() { return (at, offset) }
+    offset -= span.size()
+  }
+
+  none
+}
