@@ -4,7 +4,7 @@ part planner_proof
 
 import ./ledger { Account, Ledger, State }
 import ./mission { Block }
-import ./spans { Span, blocks_of, front, locate, pack, unpack }
+import ./spans { Span, blocks_of, front, locate, pack, reordering_keeps_blocks, splits_at, unpack }
 
 // `due` is an urgent observation's due contact. The others' is `not_urgent`, which sorts after
 // those.
@@ -57,8 +57,10 @@ pub fn blocks_to_send(ledger: Ledger, listed: [Span], capacity: u32) -> List<Blo
     }
   }
 
-  queue = queue_for(ledger, waiting_among(ledger, listed), capacity)
-  unpack(front(queue.map(it => it.span), capacity))
+  waiting = waiting_among(ledger, listed)
+  queue = queue_for(ledger, waiting, capacity)
+  proof the_front_ranks_first(ledger, blocks_of(waiting), blocks_of(queue), capacity)
+  unpack(front(queue, capacity))
 }
 
 fn waiting_among(ledger: Ledger, listed: [Span]) -> List<Span> {
@@ -68,27 +70,48 @@ fn waiting_among(ledger: Ledger, listed: [Span]) -> List<Span> {
   pack(unpack(listed).filter(block => is_waiting(ledger, block)))
 }
 
-// Only the candidates for the first `capacity` slots are sure to have their final rank.
-fn queue_for(ledger: Ledger, waiting: [Span], capacity: u32) -> List<Candidate> {
+// Puts the spans in the order that they'd be sent.
+fn queue_for(ledger: Ledger, waiting: [Span], capacity: u32) -> List<Span> {
+  spec blocks = blocks_of(waiting)
+
+  claim is_permutation(blocks_of(result), blocks)
+  claim is_in_order(ledger, blocks, capacity, blocks_of(result))
+
   var queue = candidates(ledger, waiting)
+  prove queue.map(it => it.span) == waiting
   queue.sort_by(it => it.rank())
+  prove supposes_all_fit(ledger, blocks, queue)
+  var order = queue.map(it => it.span)
+  cut = locate(order, capacity).map(place => place.0) else queue.size
+  proof reordering_keeps_blocks(waiting, order)
+  prove every it in queue {
+    (slots_needed(ledger, blocks, it.rank()) > capacity)
+      == (cut < queue.size and queue[cut].rank() <= it.rank())
+  } by {
+    overflows_from_the_cut(ledger, blocks, queue, capacity, cut, it.rank())
+  }
 
   // An observation that's due now isn't urgent unless all of it fits. Each kind's are queued
   // smallest first, so once one is cut off, none behind it would fit in the slots that it gives up.
   // Nor would a routine one get a protected one's slots.
   now = ledger.contacts + 1
-  if locate(queue.map(it => it.span), capacity) is some((at, _)) and queue[at].due == now {
-    cut_off = queue[at].rank()
+  if queue[cut..].any(it => it.due == now) {
+    cut_off = queue[cut].rank()
     queue = queue.map(it => if it.due == now and it.rank() >= cut_off {
       Candidate { ..it, due: not_urgent }
     } else {
       it
     })
 
+    prove has_final_ranks(ledger, blocks, capacity, queue)
+    prove queue.map(it => it.span) == order
     queue.sort_by(it => it.rank())
+    order = queue.map(it => it.span)
+    proof reordering_keeps_blocks(waiting, order)
   }
 
-  queue
+  proof blocks_follow_their_spans(ledger, blocks, queue, capacity)
+  order
 }
 
 spec fn rank(ledger: Ledger, contents: [Block], capacity: u32, block: Block) -> Rank {
@@ -131,8 +154,16 @@ spec fn has_lost_a_block(ledger: Ledger, block: Block) -> Bool {
 }
 
 fn candidates(ledger: Ledger, waiting: [Span]) -> List<Candidate> {
+  claim result.map(it => it.span) == waiting
+  claim supposes_all_fit(ledger, blocks_of(waiting), result)
+
   var blocks_left = Map<u32, Int>()
-  for span in waiting {
+  for at, span in waiting {
+    invariant every number: u32 {
+      (blocks_left.get(number) else 0)
+        == blocks_of(waiting[..at]).count(other => other.observation == number)
+    }
+
     blocks_left.get_or_insert(span.observation, 0) += span.size()
   }
 

@@ -78,6 +78,7 @@ pub fn front(spans: [Span], count: Size) -> List<Span> {
   claim blocks_of(result) == blocks_of(spans).first_items(count)
 
   (at, offset) = locate(spans, count) else return spans
+  proof splits_at(spans, at + 1)
   var kept = copy spans[..at]
   if offset > 0 {
     kept.push(Span { ..spans[at], last: u32(spans[at].first + offset - 1) })
@@ -104,4 +105,25 @@ pub fn locate(spans: [Span], position: Size) -> (Size, Int)? {
   }
 
   none
+}
+
+pub proof fn splits_at(spans: [Span], at: Int) {
+  require 0 <= at <= spans.size
+  claim blocks_of(spans) == blocks_of(spans[..at]) + blocks_of(spans[at..])
+}
+
+pub proof fn reordering_keeps_blocks(spans: [Span], reordered: [Span]) {
+  require is_permutation(reordered, spans)
+  claim is_permutation(blocks_of(reordered), blocks_of(spans))
+
+  prove every block: Block {
+    blocks_of(reordered).count_of(block) == blocks_of(spans).count_of(block)
+  } by {
+    counts_by_span(spans, block)
+    counts_by_span(reordered, block)
+  }
+}
+
+proof fn counts_by_span(spans: [Span], block: Block) {
+  claim blocks_of(spans).count_of(block) == spans.sum(span => span.blocks().count_of(block))
 }
