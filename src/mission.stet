@@ -58,6 +58,13 @@ pub fn Mission.contacts(self) -> List<Contact> {
 }
 
 pub fn Mission.resizes(self) -> List<Resize> {
+  claim result.size == @events.count(event => event is :resize(_))
+  claim every at, event in @events {
+    if event is :resize(resize) {
+      result.get(@events[..at].count(earlier => earlier is :resize(_))) == resize
+    }
+  }
+
   @events.filter_map(event => if event is :resize(resize) { resize } else { none })
 }
 

@@ -41,6 +41,13 @@ pub fn run(mission: Mission, version: Version) -> Outcome {
   // losses.
   claim if succeeds { are_playbacks_of(result.playbacks, mission.contacts()) }
 
+  // There's a holding for each resize, in order, which is what carrying it out left in its area.
+  claim if succeeds {
+    result.holdings.size == mission.resizes().size and are_holdings(result.holdings)
+  }
+
+  claim before resize_area(_, _, resize) { mission.resizes().get(resize_area.calls.size) == resize }
+
   // The new version never sends a block that has been delivered.
   claim if succeeds and version == :replacement {
     every playback in result.playbacks { playback.repeated == 0 }
@@ -117,6 +124,8 @@ pub fn run(mission: Mission, version: Version) -> Outcome {
   spec var history: [Ledger] = [ledger]
   for at, event in mission.events {
     invariant events_entered() == at
+    invariant holdings.size == mission.events[..at].count(earlier => earlier is :resize(_))
+    invariant are_holdings(holdings)
     invariant ledger.contacts == Ledger.enter_contact.calls.size
     invariant has_deadlines_of(ledger, mission.events[..at])
     invariant is_history_of(history, ledger) and history.size == ledger.contacts + 1
@@ -153,6 +162,11 @@ pub fn run(mission: Mission, version: Version) -> Outcome {
 
 spec fn events_entered() -> Int {
   Ledger.enter_observation.calls.size + Ledger.enter_contact.calls.size + Recorder.resize.calls.size
+}
+
+spec fn are_holdings(holdings: [Int]) -> Bool {
+  holdings.size == resize_area.calls.size
+    and every number, holding in holdings { resize_area.calls[number].result == holding }
 }
 
 spec fn entered_one_contact(number: Int) -> Bool {
@@ -298,6 +312,13 @@ fn resize_area(edit recorder: Recorder, edit ledger: Ledger, resize: Resize) -> 
 
   claim before Recorder.resize(_, _, _, dropped) {
     last resizing.blocks_to_overwrite returned chosen and chosen == blocks_of(dropped)
+  }
+
+  // The result counts all that the recorder listed, less what it was told to drop.
+  claim if succeeds {
+    last Recorder.area_contents returned held
+      and last Recorder.resize(_, _, _, dropped) returned _
+      and result == blocks_of(held).size - blocks_of(dropped).size
   }
 
   // The chosen blocks leave the recorder, and every other block is left as it was.

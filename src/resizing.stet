@@ -15,6 +15,12 @@ pub fn blocks_to_overwrite(ledger: Ledger, held: [Block], size: Count) -> List<B
     held.has(block) and not (ledger.is_protected(block) and ledger.state(block) == State.waiting)
   }
 
+  // If the area is left over its size, all that it holds is protected and undelivered.
+  claim if held.size - result.size > size {
+    held.size - result.size
+      == held.count(block => ledger.is_protected(block) and not ledger.is_delivered(block))
+  }
+
   var overwritten = List<Block>()
   for at, block in held {
     invariant overwritten == overwritable(ledger, held[..at])
