@@ -78,7 +78,6 @@ fn queue_for(ledger: Ledger, waiting: [Span], capacity: u32) -> List<Span> {
   claim is_in_order(ledger, blocks, capacity, blocks_of(result))
 
   var queue = candidates(ledger, waiting)
-  prove queue.map(it => it.span) == waiting
   queue.sort_by(it => it.rank())
   prove supposes_all_fit(ledger, blocks, queue)
   var order = queue.map(it => it.span)

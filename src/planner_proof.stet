@@ -120,6 +120,12 @@ proof fn the_front_ranks_first(ledger: Ledger, waiting: [Block], queue: [Block],
       }
     }
   }
+
+  claim every left in waiting {
+    if ledger.is_protected(left) and not sent.has(left) {
+      every block in sent { ledger.is_protected(block) }
+    }
+  }
 }
 
 // No block misses its last chance if there's room for all that's protected or due now.

@@ -127,6 +127,8 @@ pub fn run(mission: Mission, version: Version) -> Outcome {
     invariant holdings.size == mission.events[..at].count(earlier => earlier is :resize(_))
     invariant are_holdings(holdings)
     invariant ledger.contacts == Ledger.enter_contact.calls.size
+
+    // `deadlines_go_on` carries this from each event to the next.
     invariant has_deadlines_of(ledger, mission.events[..at])
     invariant is_history_of(history, ledger) and history.size == ledger.contacts + 1
     invariant every number: Size {

@@ -23,6 +23,7 @@ pub fn blocks_to_overwrite(ledger: Ledger, held: [Block], size: Count) -> List<B
 
   var overwritten = List<Block>()
   for at, block in held {
+    // Until it stops, it takes every block that it may.
     invariant overwritten == overwritable(ledger, held[..at])
     invariant overwritten.size <= max(held.size - size, 0)
 

@@ -42,8 +42,6 @@ pub fn unpack(spans: [Span]) -> List<Block> {
 
   var blocks = List<Block>()
   for at, span in spans {
-    invariant blocks == blocks_of(spans[..at])
-
     for index in Int(span.first)..Int(span.last) + 1 {
       invariant blocks == blocks_of(spans[..at]) + span.blocks()[..index - span.first]
 
@@ -119,6 +117,7 @@ pub proof fn reordering_keeps_blocks(spans: [Span], reordered: [Span]) {
   prove every block: Block {
     blocks_of(reordered).count_of(block) == blocks_of(spans).count_of(block)
   } by {
+    // Each count is a sum over the spans, and order doesn't change a sum.
     counts_by_span(spans, block)
     counts_by_span(reordered, block)
   }
