@@ -104,29 +104,31 @@ void ssr_close(struct ssr *ssr) {
   free(ssr);
 }
 
-enum ssr_outcome ssr_record(struct ssr *ssr, size_t area_number, struct ssr_block block,
-                            bool is_protected, struct ssr_block *overwritten) {
-  assert(area_number < ssr->area_count);
+bool ssr_record(struct ssr *ssr, size_t area_number, uint32_t observation, uint32_t size,
+                bool is_protected, uint32_t *stored, ssr_visitor *overwritten, void *context) {
+  assert(area_number < ssr->area_count && size >= 1);
   struct area *area = &ssr->areas[area_number];
-  enum ssr_outcome outcome = SSR_STORED;
+  *stored = 0;
+  if (area->held > area->size) return true;
 
-  if (area->held >= area->size) {
-    if (area->held > area->size || area->cells[area->read].is_protected) return SSR_REFUSED;
-    struct ssr_span oldest = release_oldest(ssr, area, 1);
-    *overwritten = (struct ssr_block){oldest.observation, oldest.first};
-    outcome = SSR_OVERWROTE;
+  uint32_t room = area->size - area->held;
+  while (room < size && area->used > 0 && !area->cells[area->read].is_protected) {
+    struct ssr_span oldest = release_oldest(ssr, area, size - room);
+    overwritten(context, oldest);
+    room += size_of(oldest);
   }
 
-  struct cell *newest = area->used > 0 ? cell_at(area, area->used - 1) : NULL;
-  if (newest && newest->span.observation == block.observation &&
-      newest->span.last + 1 == block.index && newest->is_protected == is_protected) {
-    newest->span.last++;
-    area->held++;
-    return outcome;
+  if (room == 0) return true;
+
+  struct ssr_span span = {observation, 0, size - 1};
+  if (room < size && area->used == 0 && !is_protected) { /* It wraps around onto its own start. */
+    span.first = size - room;
+    overwritten(context, (struct ssr_span){observation, 0, span.first - 1});
   }
 
-  struct cell cell = {{block.observation, block.index, block.index}, is_protected};
-  return append(ssr, area, cell) ? outcome : SSR_NO_MEMORY;
+  span = front_of(span, room);
+  *stored = span.last + 1;
+  return append(ssr, area, (struct cell){span, is_protected});
 }
 
 size_t ssr_count(const struct ssr *ssr) { return ssr->cells_used; }

@@ -15,19 +15,12 @@
 
 struct ssr;
 
-struct ssr_block {
-  uint32_t observation;
-  uint32_t index; /* Its place in the observation, from 0. */
-};
-
-/* Neighboring blocks of one observation, by their indexes. An area keeps one label for them all. */
+/* Neighboring blocks of one observation, by their places in it from 0. They share one label. */
 struct ssr_span {
   uint32_t observation;
   uint32_t first;
   uint32_t last;
 };
-
-enum ssr_outcome { SSR_STORED, SSR_OVERWROTE, SSR_REFUSED, SSR_NO_MEMORY };
 
 /* Receives each of the spans that a call reports, along with the caller's context. */
 typedef void ssr_visitor(void *context, struct ssr_span span);
@@ -40,12 +33,13 @@ struct ssr *ssr_open(const uint32_t *area_sizes, size_t area_count);
 void ssr_close(struct ssr *ssr);
 
 /*
- * Stores a block at an area's write position. In a full area it replaces the oldest block, which is
- * copied to *overwritten. But if the oldest block is protected, the new one is refused. So it is
- * in an area that holds more than its size, as one may after ssr_resize.
+ * Stores an observation of at least one block at an area's write position. In a full area each block
+ * replaces the oldest, which is reported. But if the oldest block is protected, the rest are refused.
+ * So are all in an area that holds more than its size, as one may after ssr_resize. Sets *stored to
+ * how many went in. Returns false if there isn't enough memory.
  */
-enum ssr_outcome ssr_record(struct ssr *ssr, size_t area_number, struct ssr_block block,
-                            bool is_protected, struct ssr_block *overwritten);
+bool ssr_record(struct ssr *ssr, size_t area_number, uint32_t observation, uint32_t size,
+                bool is_protected, uint32_t *stored, ssr_visitor *overwritten, void *context);
 
 /* Returns how many spans are stored, in all of the areas. */
 size_t ssr_count(const struct ssr *ssr);

@@ -59,15 +59,6 @@ static StetOutcome recorder_Recorder_open(U32List area_sizes, StetOutcome ok(Rec
 
 static void recorder_free_Recorder(Recorder *self) { ssr_close(model(self)); }
 
-static void add_to_spans(SpanList *spans, struct ssr_block block) {
-  Span *span = spans->size > 0 ? &spans->data[spans->size - 1] : NULL;
-  if (span && span->observation == block.observation && span->last + 1 == block.index) {
-    span->last = block.index;
-  } else {
-    collect(spans, (struct ssr_span){block.observation, block.index, block.index});
-  }
-}
-
 static StetOutcome recorder_Recorder_record(Recorder *self, int64_t area, uint32_t observation,
                                             uint32_t size, bool is_protected,
                                             StetOutcome ok(Recording result)) {
@@ -77,13 +68,9 @@ static StetOutcome recorder_Recorder_record(Recorder *self, int64_t area, uint32
   Recording recording = {.overwritten.data = allocate(most * sizeof(Span))};
   if (!recording.overwritten.data) return out_of_memory();
 
-  for (; recording.stored < size; recording.stored++) {
-    struct ssr_block block = {observation, recording.stored}, overwritten;
-    enum ssr_outcome outcome = ssr_record(model(self), area, block, is_protected, &overwritten);
-    if (outcome == SSR_NO_MEMORY) return out_of_memory();
-    if (outcome == SSR_REFUSED) break;  // Only a contact makes room, so the rest can't fit.
-    if (outcome == SSR_OVERWROTE) add_to_spans(&recording.overwritten, overwritten);
-  }
+  bool fits = ssr_record(model(self), area, observation, size, is_protected, &recording.stored,
+                         collect, &recording.overwritten);
+  if (!fits) return out_of_memory();
 
   return can_pass(recording.overwritten.size * sizeof(Span)) ? ok(recording) : out_of_memory();
 }
