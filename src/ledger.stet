@@ -186,18 +186,26 @@ fn Ledger.states_in(self, span: Span) -> [State]? {
 }
 
 // These two read all that's on board at every contact. Unlike `all`, `count` is vectorized.
-simd fn Ledger.is_all_aboard(self, span: Span) -> Bool {
-  claim result == every block in span.blocks() { @is_aboard(block) }
+simd fn Ledger.are_aboard(self, spans: [Span]) -> Bool {
+  claim result == every span in spans {
+    every block in span.blocks() { @is_aboard(block) }
+  }
 
-  states = @states_in(span) else return false
-  states.count(state => state is :waiting | :acknowledged) == states.size
+  spans.all(span => {
+    states = @states_in(span) else return false
+    states.count(state => state is :waiting | :acknowledged) == states.size
+  })
 }
 
-pub simd fn Ledger.is_all_waiting(self, span: Span) -> Bool {
-  claim result == every block in span.blocks() { @state(block) == State.waiting }
+pub simd fn Ledger.are_waiting(self, spans: [Span]) -> Bool {
+  claim result == every span in spans {
+    every block in span.blocks() { @state(block) == State.waiting }
+  }
 
-  states = @states_in(span) else return false
-  states.count(state => state == :waiting) == states.size
+  spans.all(span => {
+    states = @states_in(span) else return false
+    states.count(state => state == :waiting) == states.size
+  })
 }
 
 // Opens the next account. The observation's first `stored` blocks are on board.
@@ -347,7 +355,7 @@ pub fn Ledger.audit(self, contents: [Span]) {
   proof counting_is_enough(self, blocks_of(contents))
   if contents.sum(span => span.size()) != @blocks_aboard
       or has_repeats(contents)
-      or not contents.all(span => @is_all_aboard(span)) {
+      or not @are_aboard(contents) {
     fail Violation.wrong_contents
   }
 }
