@@ -23,7 +23,7 @@ They bind both versions. The old one wastes contacts and storage, but it breaks 
 10. A resize changes no other area, and loses nothing if what the area holds fits in the new size.
 11. The report lists exactly the resizes that leave an area over its size in either version.
 12. Room that's never used stops no mission. If the C model is refused memory, the run ends with 4,
-    no report and one line about memory.
+    no report and one line about memory, within the limits that README.md gives.
 
 ## Other rules
 - Recording may turn away a protected observation. When an area is full and its oldest block is

@@ -46,7 +46,7 @@ Deadlines). With no file, the mission is read from standard input:
     printf 'area a 4\nobserve x a 4\ncontact north 4 lose 1\ncontact south 2\n' | tmp/main --contacts
 
 It exits with 0 after a report, 1 for a mistake in the mission, 2 for a wrong option or a file that
-can't be read, 3 if output was lost, and 4 if a version broke a rule or its areas didn't fit in memory.
+can't be read, 3 if output was lost, and 4 if a version broke a rule or the C model was refused memory.
 A closed pipe, as after `| head`, ends it quietly with 141. A crash in the C model ends it with 101.
 
 ## A mission
@@ -162,7 +162,7 @@ Each version keeps a *ledger* of what became of every block, and the report is d
 
 **Proved** of a run, from the mission as it was read to the outcomes that the report is given:
 - Both versions run the same mission, and their outcomes aren't swapped. If either breaks a rule, or the
-  C model says that an area won't fit in memory, there's no report, and the exit code is 4.
+  C model says that it's out of memory, there's no report, and the exit code is 4.
 - The ledger is given each observation and each contact once, in the mission's order. It ends with one
   account for each observation, with that observation's size and protection.
 - The C model is given the mission's areas, and each observation in its turn, for an area that exists.
@@ -173,6 +173,10 @@ Each version keeps a *ledger* of what became of every block, and the report is d
 - A resize passes over just the protected blocks that are waiting. They all stay, even if they don't fit.
 - The C model is told to drop just the blocks that a resize overwrites. The ledger changes for no other
   block, and no delivery is undone.
+- Each resize is noted with what its area then holds: all that the C model listed, less what it was told
+  to drop. If that's over the new size, all of it is protected and undelivered.
+- The resizes picked as overfull are exactly those noted as over their size in either version, and
+  each is picked once, in the mission's order.
 - A block ends up delivered just if one of the mission's contacts carried it in an acknowledged slot.
 - Each observation is due at the contact that its line says. It's on time just if all its blocks were
   carried in acknowledged slots of that contact or earlier ones.
@@ -199,7 +203,9 @@ either version breaks one of these, there's no report. The audit takes the C mod
   passes the checks above.
 - That the C model lists just an area's own blocks for a resize, oldest first, keeps the rest in order,
   and leaves the other areas alone.
-- Reading a mission.
+- That the C model says so whenever it's refused memory, and takes none for room that's never used.
+- How long a mission takes.
+- Reading a mission, including its names and line numbers.
 - Writing the report, including that each proved count, name and standing is printed under the right
   heading and version.
 - The report's counts of observations, its figures for blocks sent, and all that `--contacts` shows.
@@ -211,18 +217,37 @@ either version breaks one of these, there's no report. The audit takes the C mod
 The whole report, with every option, is compared with a plain model's on generated missions, with and
 without their deadlines or their resizes. Those have any number of areas, declared and resized
 anywhere, sizes, capacities and deadlines up to 300, and overlapping ranges of lost slots. That
-comparison ignores spacing, so the columns are checked only on the sample mission and twelve small
+comparison ignores spacing, so the columns are checked only on the sample mission and eighteen short
 ones.
 
-## Size
-At each contact, all that's on board is audited, and the new version ranks it. A mission of 5 million
-blocks and 5,000 contacts, with 40,000 blocks on board, takes about 12 seconds and 65 MB. Memory grows
-by 2 bytes for each block recorded, even one that's lost at once. So the largest observation, in a
-small area, takes about 80 seconds and 9 GB, and slow/largest_observation.sh runs it. Nothing limits
-a mission's total, so one that outgrows memory is ended by the runtime or the system, with no report.
+## Time
+A backlog of 7.5 million blocks and 5,000 contacts, with a million blocks on board, takes about
+3 seconds and 22 MB. Time grows with the mission's lines and the blocks that it records and sends.
+Since all that's on board is audited at each contact, and the new version ranks it, time also grows
+with the contacts multiplied by each of these:
 
-A resize reads and copies all that its own area holds, which takes about 17 ms for a million blocks.
-Shrinking an area of 100 million blocks to one takes about 10 seconds in all, and 2 GB.
+- **The spans on board.** A *span* is neighboring blocks of one observation, so an observation is one
+  span until lost acknowledgments leave gaps in it. That backlog has about 700. With 20,000, it takes
+  20 to 30 seconds.
+- **The blocks on board,** at about 0.1 ms a contact for each million.
+- **The areas,** even empty ones: 20,000 areas and 20,000 contacts take about 4 seconds.
 
-The C model also visits every area at each contact, even an empty one: 20,000 areas and 20,000
-contacts take about 4 seconds. A table's rows are all padded to its longest name.
+A resize reads all that its own area holds, which takes 1 or 2 ms for a million blocks. A table's rows
+are all padded to its longest name.
+
+## Memory
+Room that's never used takes no memory. Each block recorded takes 2 bytes, even one that's lost at once.
+So the largest observation takes nearly 9 GB, and slow/largest_observation.sh runs it.
+
+A block on board costs no more than those 2 bytes, so `area a 50000000`, `observe x a 50000000` and
+`contact north 1` take about 100 MB in all. But while a contact carries it, or its area is resized, it
+costs about 18: sending those 50 million at once takes 900 MB, and shrinking 100 million to one takes
+1.8 GB. Each span on board also needs up to 100 bytes in the C model's process.
+
+`STET_FOREIGN_MB=200` caps that process at 200 MB. If the model is refused memory, or the room to pass
+a list safely, the program exits with 4, no report and one line about memory. That has three limits:
+
+- If the system kills a process for using too much memory, the program can't tell why. There's no
+  report, and if it was the C model's process, it looks like a crash, with 101 and a stack trace.
+- A cap below about 17 MB keeps that process from starting, and Stet reports that in its own words.
+- If the rest of the program is refused memory, Stet ends it with 102.

@@ -26,17 +26,17 @@ struct ssr_span {
 typedef void ssr_visitor(void *context, struct ssr_span span);
 
 /*
- * Every size has to be at least 1. Returns NULL if there isn't enough memory. A later call that runs
- * out may stop halfway, so close the model then.
+ * Every size has to be at least 1. Returns NULL if there isn't enough memory. A later call that
+ * runs out may stop halfway, so close the model then.
  */
 struct ssr *ssr_open(const uint32_t *area_sizes, size_t area_count);
 void ssr_close(struct ssr *ssr);
 
 /*
- * Stores an observation of at least one block at an area's write position. In a full area each block
- * replaces the oldest, which is reported. But if the oldest block is protected, the rest are refused.
- * So are all in an area that holds more than its size, as one may after ssr_resize. Sets *stored to
- * how many went in. Returns false if there isn't enough memory.
+ * Stores an observation of at least one block at an area's write position. In a full area each
+ * block replaces the oldest, which is reported. But if the oldest block is protected, the rest are
+ * refused. So are all in an area that holds more than its size, as one may after ssr_resize. Sets
+ * *stored to how many went in. Returns false if there isn't enough memory.
  */
 bool ssr_record(struct ssr *ssr, size_t area_number, uint32_t observation, uint32_t size,
                 bool is_protected, uint32_t *stored, ssr_visitor *overwritten, void *context);
@@ -52,8 +52,8 @@ uint32_t ssr_count_area(const struct ssr *ssr, size_t area_number);
 void ssr_list_area(const struct ssr *ssr, size_t area_number, ssr_visitor *visit, void *context);
 
 /*
- * Erases the listed blocks, wherever they are and even if they're protected. The gaps are closed, so
- * their room can be used at once. This reorders `spans`, which mustn't overlap. Returns false if
+ * Erases the listed blocks, wherever they are and even if they're protected. The gaps are closed,
+ * so their room can be used at once. This reorders `spans`, which mustn't overlap. Returns false if
  * there isn't enough memory.
  */
 bool ssr_erase(struct ssr *ssr, struct ssr_span *spans, size_t count);

@@ -1,6 +1,6 @@
 #!/bin/sh
 # Runs the largest observation that's allowed through the built program, $PROGRAM or tmp/main.
-# It takes over a minute and nearly 9 GB of memory, so the gate leaves it out.
+# It takes half a minute and nearly 9 GB of memory, so the gate leaves it out.
 set -eu
 
 report=$("${PROGRAM:-tmp/main}" --observations --timing <<END

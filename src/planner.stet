@@ -66,6 +66,7 @@ pub fn blocks_to_send(ledger: Ledger, listed: [Span], capacity: u32) -> List<Blo
 fn waiting_among(ledger: Ledger, listed: [Span]) -> List<Span> {
   claim blocks_of(result) == blocks_of(listed).filter(block => is_waiting(ledger, block))
 
+  // In a run they all are, since the new version erases each block as soon as it's delivered.
   if ledger.are_waiting(listed) { return listed }
   pack(unpack(listed).filter(block => is_waiting(ledger, block)))
 }
