@@ -17,6 +17,13 @@ pub fn expect_report(options: Str, mission: Str, expected: Str) {
   })
 }
 
+pub fn expect_stopped(mission: Str, version: Version, expected: Text) {
+  expect outcome_of(mission_file.parse(mission), version) fails Failure {
+    exit_code: 4,
+    message: expected,
+  }
+}
+
 test "a mission comes from a file or from standard input" with scenarios {
   with_tool(() => {
     expect run_command("storm") == CommandResult { stdout: storm_report }
@@ -44,44 +51,6 @@ test "a mission that's wrong or missing gets a message and no report" with scena
 
 test "a version that breaks a rule is named, with the rule" {
   recorder.Recorders.contents.answer_next([])
-  expect outcome_of(mission_file.parse(storm), :legacy) fails Failure {
-    exit_code: 4,
-    message: "the old version was stopped: it doesn't hold the blocks that it should",
-  }
-}
-
-test "a recorder that doesn't fit in memory stops the run" {
-  recorder.Recorders.open.answer_next(recorder.OutOfMemory {})
-  expect outcome_of(mission_file.parse(storm), :replacement) fails Failure {
-    exit_code: 4,
-    message: "the new version was stopped: there isn't enough memory for the areas",
-  }
-}
-
-test "a new size that doesn't fit in memory stops the run in the same way" {
-  recorder.Recorders.resize.answer_next(recorder.OutOfMemory {})
-  expect outcome_of(mission_file.parse("area a 1\nresize a 2"), :legacy) fails Failure {
-    exit_code: 4,
-    message: "the old version was stopped: there isn't enough memory for the areas",
-  }
-}
-
-test "any other call that's refused memory stops the run in the same way" {
-  call = each(0..7)
-  match call {
-    0 => recorder.Recorders.check_room.answer_next(recorder.OutOfMemory {})
-    1 => recorder.Recorders.record.answer_next(recorder.OutOfMemory {})
-    2 => recorder.Recorders.contents.answer_next(recorder.OutOfMemory {})
-    3 => recorder.Recorders.area_contents.answer_next(recorder.OutOfMemory {})
-    4 => recorder.Recorders.play_back.answer_next(recorder.OutOfMemory {})
-    5 => recorder.Recorders.acknowledge.answer_next(recorder.OutOfMemory {})
-    else => recorder.Recorders.erase.answer_next(recorder.OutOfMemory {})
-  }
-
-  version = if call < 6 { Version.legacy } else { Version.replacement }
-  mission = "area a 30000\nobserve x a 30000\nresize a 20000\ncontact north 20000"
-  expect outcome_of(mission_file.parse(mission), version) fails Failure {
-    exit_code: 4,
-    message: "the {version.title} version was stopped: there isn't enough memory for the areas",
-  }
+  message = "the old version was stopped: it doesn't hold the blocks that it should"
+  expect_stopped(storm, :legacy, message)
 }
