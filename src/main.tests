@@ -44,8 +44,8 @@ test "a mission that's wrong or missing gets a message and no report" with scena
   with_tool(() => {
     expect run_command("", input: "\narea a")
       == CommandResult { exit_code: 1, stderr: "onboard: line 2: expected: area NAME BLOCKS\n" }
-    expect run_command("x")
-      == CommandResult { exit_code: 2, stderr: "onboard: \"x\": no such file or folder\n" }
+    expect run_command("absent.txt")
+      == CommandResult { exit_code: 2, stderr: "onboard: \"absent.txt\": no such file or folder\n" }
   })
 }
 

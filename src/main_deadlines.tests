@@ -172,6 +172,55 @@ test "an observation that won't fit in its due contact gives way" with scenarios
   expect_report("--contacts --timing", mission, expected)
 }
 
+test "a protected observation that can't get home still goes before an urgent one" with scenarios {
+  mission = """
+    area science 2
+    area health 2
+    observe flood science 2 within 1
+    observe log health 3 protected
+    contact north 2
+    """
+
+  expected = """
+    Only the new version gets home: nothing
+
+    Only the old version gets home:
+    observation  kind     blocks  in the new version
+    flood        routine       2  2 waiting
+
+    Only the new version is on time: nothing
+
+    Only the old version is on time:
+    observation  kind     due  in the new version
+    flood        routine    1  overdue
+
+    Totals                        old  new
+    observations made               2    2
+      home                          1    0
+    protected observations made     1    1
+      home                          0    0
+    blocks recorded                 5    5
+      delivered                     2    2
+      still waiting                 2    2
+      lost (overwritten)            0    0
+      lost (no room)                1    1
+    blocks sent                     2    2
+      already delivered             0    0
+    observations with a deadline    1    1
+      on time                       1    0
+      late                          0    0
+      lost                          0    0
+      overdue                       0    1
+      not yet due                   0    0
+
+    Contact  capacity  version  sent  acknowledged  in order
+    north           2  old         2             2  2 flood
+                       new         2             2  2 log
+    """
+
+  expect_report("--contacts", mission, expected)
+}
+
 test "missed and empty contacts count toward a deadline, which may be past the mission's end"
     with scenarios {
   mission = """

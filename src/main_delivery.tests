@@ -2,6 +2,35 @@
 import server/scenarios { run_command }
 import ./main { expect_report, with_tool }
 
+test "an empty mission gets every heading, and no rows" with scenarios {
+  expected = """
+    Only the new version gets home: nothing
+
+    Only the old version gets home: nothing
+
+    Totals                       old  new
+    observations made              0    0
+      home                         0    0
+    protected observations made    0    0
+      home                         0    0
+    blocks recorded                0    0
+      delivered                    0    0
+      still waiting                0    0
+      lost (overwritten)           0    0
+      lost (no room)               0    0
+    blocks sent                    0    0
+      already delivered            0    0
+
+    Observation  kind  blocks  old  new
+
+    Contact  capacity  version  sent  acknowledged  in order
+
+    Observation  kind  due  old  new
+    """
+
+  expect_report("--timing --contacts --observations", "# nothing is planned yet\n", expected)
+}
+
 test "the report says so when the versions get the same observations home" with scenarios {
   mission = each("", "area a 4\nobserve both a 2\ncontact north 2\nobserve neither a 1")
   with_tool(() => {
@@ -9,6 +38,46 @@ test "the report says so when the versions get the same observations home" with 
       "Only the new version gets home: nothing\n\nOnly the old version gets home: nothing\n\nTotals"
     )
   })
+}
+
+test "the new version can turn away a protected observation that the old one keeps" with scenarios {
+  mission = """
+    area a 2
+    area b 1
+    observe first a 2 protected
+    observe small b 1 protected
+    contact north 2
+    observe late a 2 protected
+    contact south 9
+    """
+
+  expected = """
+    Only the new version gets home: nothing
+
+    Only the old version gets home:
+    observation  kind       blocks  in the new version
+    late         protected       2  1 delivered, 1 lost (no room)
+
+    Totals                       old  new
+    observations made              3    3
+      home                         3    2
+    protected observations made    3    3
+      home                         3    2
+    blocks recorded                5    5
+      delivered                    5    4
+      still waiting                0    0
+      lost (overwritten)           0    0
+      lost (no room)               0    1
+    blocks sent                    5    4
+      already delivered            0    0
+
+    Observation  kind       blocks  old          new
+    first        protected       2  2 delivered  2 delivered
+    small        protected       1  1 delivered  1 delivered
+    late         protected       2  2 delivered  1 delivered, 1 lost (no room)
+    """
+
+  expect_report("--observations", mission, expected)
 }
 
 test "areas of the largest size get their report" with scenarios {

@@ -161,6 +161,43 @@ test "the same resize can cost the versions different blocks" with scenarios {
   expect_report("--observations --contacts", mission, expected)
 }
 
+test "a resize that takes only a delivered protected block loses nothing" with scenarios {
+  mission = """
+    area a 4
+    observe log a 2 protected
+    observe survey a 2
+    contact north 2 lose 1
+    contact south 1
+    resize a 2
+    contact east 2
+    """
+
+  expected = """
+    Only the new version gets home: nothing
+
+    Only the old version gets home: nothing
+
+    Totals                       old  new
+    observations made              2    2
+      home                         2    2
+    protected observations made    1    1
+      home                         1    1
+    blocks recorded                4    4
+      delivered                    4    4
+      still waiting                0    0
+      lost (overwritten)           0    0
+      lost (no room)               0    0
+    blocks sent                    5    5
+      already delivered            0    0
+
+    Observation  kind       blocks  old          new
+    log          protected       2  2 delivered  2 delivered
+    survey       routine         2  2 delivered  2 delivered
+    """
+
+  expect_report("--observations", mission, expected)
+}
+
 test "a resize changes no other area, and moves no deadline" with scenarios {
   mission = """
     area a 4
