@@ -1,5 +1,5 @@
 // Runs a mission on the C recorder, and enters all that happens in a ledger.
-part replay_proof
+part replay_spec, replay_proof
 
 import ./ledger {
   Account, Ledger, State, Violation, dates_arrivals, is_acknowledged, keeps_accounts,
@@ -162,71 +162,6 @@ pub fn run(mission: Mission, version: Version) -> Outcome {
   Outcome { ledger, playbacks, holdings }
 }
 
-spec fn events_entered() -> Int {
-  Ledger.enter_observation.calls.size + Ledger.enter_contact.calls.size + Recorder.resize.calls.size
-}
-
-spec fn are_holdings(holdings: [Int]) -> Bool {
-  holdings.size == resize_area.calls.size
-    and every number, holding in holdings { resize_area.calls[number].result == holding }
-}
-
-spec fn entered_one_contact(number: Int) -> Bool {
-  Ledger.enter_contact.calls.size == 1
-    and every Ledger.enter_contact(known, _, _) returned _ { known.contacts == number }
-}
-
-spec fn was_acknowledged(block: Block) -> Bool {
-  any Ledger.enter_contact(_, contact, sent) returned _ { is_acknowledged(contact, sent, block) }
-}
-
-// `known` is the ledger as the call left it, so its count of contacts is that contact's number.
-spec fn was_acknowledged_by(block: Block, last_contact: Int) -> Bool {
-  any Ledger.enter_contact(known, contact, sent) returned _ {
-    known.contacts <= last_contact and is_acknowledged(contact, sent, block)
-  }
-}
-
-spec fn has_deadlines_of(ledger: Ledger, events: [Event]) -> Bool {
-  opaque
-  accounts = ledger.accounts
-  ledger.contacts == events.count(event => event is :contact(_))
-    and accounts.size == events.count(event => event is :observe(_))
-    and every at, event in events {
-      if event is :observe(observation) {
-        accounts.get(events[..at].count(earlier => earlier is :observe(_))) is some(account)
-          and account.is_due(
-            observation.within,
-            events[..at].count(earlier => earlier is :contact(_)),
-          )
-      }
-    }
-}
-
-spec fn adds_acknowledged(was: Ledger, now: Ledger) -> Bool {
-  every block: Block {
-    now.is_delivered(block) == (was.is_delivered(block) or was_acknowledged(block))
-  }
-}
-
-spec fn are_accounts_of(accounts: [Account], observations: [Observation]) -> Bool {
-  accounts.size == observations.size and every number, observation in observations {
-    accounts[number].blocks.size == observation.size
-      and accounts[number].is_protected == observation.is_protected
-  }
-}
-
-spec fn are_playbacks_of(playbacks: [Playback], contacts: [Contact]) -> Bool {
-  playbacks.size == contacts.size
-    and every number, contact in contacts { is_playback_of(playbacks[number], contact) }
-}
-
-spec fn is_playback_of(playback: Playback, contact: Contact) -> Bool {
-  slots = playback.sent.sum(burst => burst.size)
-  slots <= contact.capacity
-    and playback.acknowledged == range_list(0, slots).count(at => contact.acknowledges(at + 1))
-}
-
 fn audited_contents(recorder: Recorder, ledger: Ledger) -> List<Span> {
   claim if succeeds { last Recorder.contents returned listed and listed == result }
   claim if succeeds { ledger.agrees_with(blocks_of(result)) }
@@ -289,10 +224,6 @@ fn enter_overwrites(edit ledger: Ledger, span: Span) {
 
     ledger.enter_overwrite(Block { observation: span.observation, index: u32(index) })
   }
-}
-
-spec fn has_left(ledger: Ledger, block: Block) -> Bool {
-  ledger.state(block) is some(:erased | :overwritten)
 }
 
 // Returns how many blocks the area holds afterward.

@@ -20,34 +20,6 @@ spec fn can_name_every_block(ledger: Ledger) -> Bool {
   }
 }
 
-spec fn adds_observation(was: Ledger, now: Ledger, observation: Observation) -> Bool {
-  opaque
-  now.contacts == was.contacts
-    and was.accounts.size <= u32.max_value()
-    and now.accounts.size == was.accounts.size + 1
-    and keeps_accounts(was.accounts, now.accounts)
-    and every number, account in was.accounts { now.accounts[number].home_at == account.home_at }
-    and now.accounts.last() is some(opened)
-    and opened.blocks.size == observation.size
-    and opened.is_due(observation.within, was.contacts)
-    and opened.home_at is none
-}
-
-spec fn adds_contact(was: Ledger, now: Ledger) -> Bool {
-  opaque
-  now.contacts == was.contacts + 1
-    and keeps_accounts(was.accounts, now.accounts)
-    and dates_arrivals(was.accounts, now.accounts, now.contacts)
-}
-
-spec fn adds_nothing(was: Ledger, now: Ledger) -> Bool {
-  opaque
-  now.contacts == was.contacts
-    and now.accounts.size == was.accounts.size
-    and keeps_accounts(was.accounts, now.accounts)
-    and every number, account in was.accounts { now.accounts[number].home_at == account.home_at }
-}
-
 spec fn adds_event(was: Ledger, now: Ledger, event: Event) -> Bool {
   match event {
     :observe(observation) => adds_observation(was, now, observation)
