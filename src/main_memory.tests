@@ -22,14 +22,14 @@ table Call      | by_old: Bool | by_new: Bool {
 fn refuse_next(call: Call) {
   match call {
     :check_room => Recorders.check_room.answer_next(OutOfMemory {})
-    :open => Recorders.open.answer_next(OutOfMemory {})
+    :open => Recorders.open_unchecked.answer_next(OutOfMemory {})
     :record => Recorders.record.answer_next(OutOfMemory {})
     :contents => Recorders.contents.answer_next(OutOfMemory {})
     :area_contents => Recorders.area_contents.answer_next(OutOfMemory {})
-    :resize => Recorders.resize.answer_next(OutOfMemory {})
+    :resize => Recorders.resize_unchecked.answer_next(OutOfMemory {})
     :play_back => Recorders.play_back.answer_next(OutOfMemory {})
-    :acknowledge => Recorders.acknowledge.answer_next(OutOfMemory {})
-    :erase => Recorders.erase.answer_next(OutOfMemory {})
+    :acknowledge => Recorders.acknowledge_unchecked.answer_next(OutOfMemory {})
+    :erase => Recorders.erase_unchecked.answer_next(OutOfMemory {})
   }
 }
 

@@ -50,7 +50,8 @@ static StetOutcome answer(SpanList spans, StetOutcome ok(SpanList result)) {
   return can_pass(spans.size * sizeof(Span)) ? ok(spans) : out_of_memory();
 }
 
-static StetOutcome recorder_Recorder_open(U32List area_sizes, StetOutcome ok(Recorder *result)) {
+static StetOutcome recorder_Recorder_open_unchecked(U32List area_sizes,
+                                                    StetOutcome ok(Recorder *result)) {
   struct ssr *ssr = ssr_open(area_sizes.data, area_sizes.size);
   if (ssr && has_room(0)) return ok((Recorder *)ssr);
   if (ssr) ssr_close(ssr);
@@ -103,16 +104,17 @@ static struct ssr_span *labels_of(SpanList spans) {
   return labels;
 }
 
-static StetOutcome recorder_Recorder_erase(Recorder *self, SpanList spans, StetOutcome ok(void)) {
+static StetOutcome recorder_Recorder_erase_unchecked(Recorder *self, SpanList spans,
+                                                     StetOutcome ok(void)) {
   struct ssr_span *labels = labels_of(spans);
   bool fits = labels && ssr_erase(model(self), labels, spans.size);
   return fits && has_room(0) ? ok() : out_of_memory();
 }
 
-static StetOutcome recorder_Recorder_resize(Recorder *self, int64_t area, uint32_t size,
-                                            SpanList overwritten, StetOutcome ok(void)) {
-  struct ssr_span *labels = labels_of(overwritten);
-  bool fits = labels && ssr_resize(model(self), area, size, labels, overwritten.size);
+static StetOutcome recorder_Recorder_resize_unchecked(Recorder *self, int64_t area, uint32_t size,
+                                                      SpanList dropped, StetOutcome ok(void)) {
+  struct ssr_span *labels = labels_of(dropped);
+  bool fits = labels && ssr_resize(model(self), area, size, labels, dropped.size);
   return fits && has_room(0) ? ok() : out_of_memory();
 }
 
@@ -131,8 +133,8 @@ static StetOutcome recorder_Recorder_play_back(Recorder *self, uint32_t capacity
   return answer(sent, ok);
 }
 
-static StetOutcome recorder_Recorder_acknowledge(Recorder *self, BoolList acknowledged,
-                                                 StetOutcome ok(SpanList result)) {
+static StetOutcome recorder_Recorder_acknowledge_unchecked(Recorder *self, BoolList acknowledged,
+                                                           StetOutcome ok(SpanList result)) {
   SpanList erased = {.data = allocate_for_contact(self, acknowledged.size)};
   if (!erased.data) return out_of_memory();
 

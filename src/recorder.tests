@@ -152,3 +152,14 @@ test "erasing any blocks leaves just the others, in order" {
   recorder.erase(pack(erased).reversed())
   expect recorder.contents() == pack(kept)
 }
+
+test "a long list isn't passed unless there's room for it" {
+  var recorder = Recorder.open([1])
+  spans = List.filled_by(2000, number => span(u32(number), 0, 0))
+  for _ in 0..4 { Recorders.check_room.answer_next(OutOfMemory {}) }
+  expect Recorder.open(List.filled(5000, Count(1))) fails OutOfMemory {}
+  expect recorder.erase(spans) fails OutOfMemory {}
+  expect recorder.resize(0, 1, spans) fails OutOfMemory {}
+  expect recorder.acknowledge(List.filled(20_000, true)) fails OutOfMemory {}
+  expect Recorders.check_room.calls.map(call => call.args.bytes) == [20_000, 24_000, 24_000, 20_000]
+}

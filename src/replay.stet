@@ -6,7 +6,7 @@ import ./ledger {
 }
 import ./mission { Block, Contact, Event, Mission, Observation, Resize }
 import ./planner
-import ./recorder { Recorder, check_room_for, count_bytes, flag_bytes, span_bytes }
+import ./recorder { Recorder }
 import ./resizing
 import ./spans { Span, blocks_of, pack, unpack }
 import ./timing
@@ -113,12 +113,17 @@ pub fn run(mission: Mission, version: Version) -> Outcome {
   claim if version == :legacy { new_contact never called } else { old_contact never called }
   claim never uses Recorder.erase except [erase_delivered]
 
+  // No list goes to the C model except through the function that checks for room.
+  claim never uses Recorder.open_unchecked except [Recorder.open]
+  claim never uses Recorder.erase_unchecked except [Recorder.erase]
+  claim never uses Recorder.resize_unchecked except [Recorder.resize]
+  claim never uses Recorder.acknowledge_unchecked except [Recorder.acknowledge]
+
   // The run ends with an audit.
   claim if succeeds {
     last Recorder.contents returned contents and result.ledger.agrees_with(blocks_of(contents))
   }
 
-  check_room_for(mission.areas.size, count_bytes)
   var recorder = Recorder.open(mission.areas.map(area => area.size))
   var ledger = Ledger(), playbacks = List<Playback>(), holdings = List<Int>()
   spec var history: [Ledger] = [ledger]
@@ -280,7 +285,6 @@ fn resize_area(edit recorder: Recorder, edit ledger: Ledger, resize: Resize) -> 
   held = unpack(recorder.area_contents(resize.area))
   overwritten = resizing.blocks_to_overwrite(ledger, held, resize.size)
   packed = pack(overwritten)
-  check_room_for(packed.size, span_bytes)
   recorder.resize(resize.area, resize.size, packed)
   for at, block in overwritten {
     invariant every other: Block {
@@ -322,7 +326,6 @@ fn old_contact(edit recorder: Recorder, edit ledger: Ledger, contact: Contact) -
   _ = audited_contents(recorder, ledger)
   sent = unpack(recorder.play_back(contact.capacity))
   (acknowledged, playback) = transmit(edit ledger, contact, sent)
-  check_room_for(acknowledged.size, flag_bytes)
   for block in unpack(recorder.acknowledge(acknowledged)) { ledger.enter_erasure(block) }
   playback
 }
@@ -379,9 +382,7 @@ fn erase_delivered(edit recorder: Recorder, ledger: Ledger, sent: [Block]) -> Li
   }
 
   finished = planner.blocks_to_erase(ledger, sent)
-  packed = pack(finished)
-  check_room_for(packed.size, span_bytes)
-  recorder.erase(packed)
+  recorder.erase(pack(finished))
   finished
 }
 

@@ -180,7 +180,7 @@ test "a recorder that sends too much is caught" {
 }
 
 test "a recorder that erases an unacknowledged block is caught" {
-  Recorders.acknowledge.answer_next(packed("0.0"))
+  Recorders.acknowledge_unchecked.answer_next(packed("0.0"))
   expect run(parse(one_miss), :legacy) fails Violation.erased_undelivered
 }
 
@@ -195,7 +195,7 @@ test "a recorder that stores more than it was given is caught" {
 }
 
 test "a recorder that keeps a block that it was told to erase is caught" {
-  Recorders.erase.answer_next(())
+  Recorders.erase_unchecked.answer_next(())
   expect run(
     parse("area a 4\nobserve x a 2\ncontact north 1"),
     :replacement,
@@ -203,7 +203,7 @@ test "a recorder that keeps a block that it was told to erase is caught" {
 }
 
 test "a recorder that keeps a block that a resize overwrote is caught" {
-  Recorders.resize.answer_next(())
+  Recorders.resize_unchecked.answer_next(())
   expect run(
     parse("area a 4\nobserve x a 2\nresize a 1"),
     each(Version.all),
