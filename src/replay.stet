@@ -201,34 +201,7 @@ fn record(edit recorder: Recorder, edit ledger: Ledger, observation: Observation
   number = u32(ledger.accounts.size)
   recording = recorder.record(observation.area, number, observation.size, observation.is_protected)
   ledger.enter_observation(observation, recording.stored)
-  for at, span in recording.overwritten {
-    invariant every block: Block {
-      if any done in recording.overwritten[..at] { done.has(block) } { has_left(ledger, block) }
-    }
-
-    enter_overwrites(edit ledger, span)
-  }
-}
-
-fn enter_overwrites(edit ledger: Ledger, span: Span) {
-  claim every block: Block {
-    ledger.is_delivered(block) == (old ledger).is_delivered(block)
-  }
-
-  claim if succeeds {
-    every block: Block {
-      has_left(ledger, block) == (span.has(block) or has_left(old ledger, block))
-    }
-  }
-
-  for index in Int(span.first)..Int(span.last) + 1 {
-    invariant every block: Block {
-      has_left(ledger, block)
-        == (span.has(block) and block.index < index or has_left(old ledger, block))
-    }
-
-    ledger.enter_overwrite(Block { observation: span.observation, index: u32(index) })
-  }
+  enter_overwrites(edit ledger, recording.overwritten)
 }
 
 // Returns how many blocks the area holds afterward.
@@ -286,19 +259,37 @@ fn resize_area(edit recorder: Recorder, edit ledger: Ledger, resize: Resize) -> 
   overwritten = resizing.blocks_to_overwrite(ledger, held, resize.size)
   packed = pack(overwritten)
   recorder.resize(resize.area, resize.size, packed)
-  for at, block in overwritten {
-    invariant every other: Block {
-      if overwritten[..at].has(other) {
-        has_left(ledger, other)
-      } else {
-        ledger.state(other) == (old ledger).state(other)
-      }
-    }
+  enter_overwrites(edit ledger, packed)
+  held.size - overwritten.size
+}
 
-    ledger.enter_overwrite(block)
+// The spans aren't unpacked, since one observation may overwrite billions of its own blocks.
+fn enter_overwrites(edit ledger: Ledger, spans: [Span]) {
+  claim every block: Block {
+    ledger.is_delivered(block) == (old ledger).is_delivered(block)
   }
 
-  held.size - overwritten.size
+  // Those blocks leave, and every other is left as it was.
+  claim if succeeds {
+    every block: Block {
+      leaves_if(any span in spans { span.has(block) }, old ledger, ledger, block)
+    }
+  }
+
+  for at, span in spans {
+    invariant every block: Block {
+      leaves_if(any done in spans[..at] { done.has(block) }, old ledger, ledger, block)
+    }
+
+    spec was = ledger
+    for index in Int(span.first)..Int(span.last) + 1 {
+      invariant every block: Block {
+        leaves_if(span.has(block) and block.index < index, was, ledger, block)
+      }
+
+      ledger.enter_overwrite(Block { observation: span.observation, index: u32(index) })
+    }
+  }
 }
 
 fn old_contact(edit recorder: Recorder, edit ledger: Ledger, contact: Contact) -> Playback {

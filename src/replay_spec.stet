@@ -70,6 +70,11 @@ spec fn has_left(ledger: Ledger, block: Block) -> Bool {
   ledger.state(block) is some(:erased | :overwritten)
 }
 
+// If the block is named, it leaves the recorder. Otherwise it stays as it was.
+spec fn leaves_if(is_named: Bool, was: Ledger, now: Ledger, block: Block) -> Bool {
+  if is_named { has_left(now, block) } else { now.state(block) == was.state(block) }
+}
+
 spec fn adds_observation(was: Ledger, now: Ledger, observation: Observation) -> Bool {
   opaque
   now.contacts == was.contacts
