@@ -1,5 +1,9 @@
 // Runs a mission on the C recorder, and enters all that happens in a ledger.
-part replay_spec, replay_proof
+//
+// `run` opens the recorder, takes one step for each event, and ends with an audit. The steps are
+// `record` and `resize_area` in replay_storage.stet, and `old_contact` and `new_contact` in
+// replay_contacts.stet. The other two parts serve only the claims.
+part replay_storage, replay_contacts, replay_spec, replay_proof
 
 import ./ledger {
   Account, Ledger, State, Violation, dates_arrivals, is_acknowledged, keeps_accounts,
@@ -128,24 +132,8 @@ pub fn run(mission: Mission, version: Version) -> Outcome {
   var ledger = Ledger(), playbacks = List<Playback>(), holdings = List<Int>()
   spec var history: [Ledger] = [ledger]
   for at, event in mission.events {
-    invariant events_entered() == at
-    invariant holdings.size == mission.events[..at].count(earlier => earlier is :resize(_))
-    invariant are_holdings(holdings)
-    invariant ledger.contacts == Ledger.enter_contact.calls.size
-
-    // `deadlines_go_on` carries this from each event to the next.
-    invariant has_deadlines_of(ledger, mission.events[..at])
-    invariant is_history_of(history, ledger) and history.size == ledger.contacts + 1
-    invariant every number: Size {
-      every block: Block {
-        was_acknowledged_by(block, number)
-          == history[min(number, history.size - 1)].is_delivered(block)
-      }
-    }
-
-    invariant every block: Block {
-      ledger.is_delivered(block) == history[history.size - 1].is_delivered(block)
-    }
+    invariant has_carried_out(mission.events[..at], ledger, holdings)
+    invariant is_history_of(history, ledger) and follows_the_contacts(history, ledger)
 
     spec was = ledger
     match event {
@@ -174,223 +162,4 @@ fn audited_contents(recorder: Recorder, ledger: Ledger) -> List<Span> {
   contents = recorder.contents()
   ledger.audit(contents)
   contents
-}
-
-fn record(edit recorder: Recorder, edit ledger: Ledger, observation: Observation) {
-  claim if succeeds { adds_observation(old ledger, ledger, observation) }
-  claim if succeeds { Ledger.enter_observation.calls.size == 1 }
-  claim every block: Block {
-    ledger.is_delivered(block) == (old ledger).is_delivered(block)
-  }
-
-  // The ledger books just what the recorder says that it stored and overwrote.
-  claim before Ledger.enter_observation(_, _, stored) {
-    last Recorder.record returned recording and stored == recording.stored
-  }
-
-  claim before Ledger.enter_overwrite(_, block) {
-    last Recorder.record returned recording and recording.overwrote(block)
-  }
-
-  claim if succeeds {
-    last Recorder.record returned recording and every block: Block {
-      if recording.overwrote(block) { not ledger.is_aboard(block) }
-    }
-  }
-
-  number = u32(ledger.accounts.size)
-  recording = recorder.record(observation.area, number, observation.size, observation.is_protected)
-  ledger.enter_observation(observation, recording.stored)
-  enter_overwrites(edit ledger, recording.overwritten)
-}
-
-// Returns how many blocks the area holds afterward.
-fn resize_area(edit recorder: Recorder, edit ledger: Ledger, resize: Resize) -> Int {
-  claim if succeeds { adds_nothing(old ledger, ledger) }
-  claim if succeeds { Recorder.resize.calls.size == 1 }
-  claim every block: Block {
-    ledger.is_delivered(block) == (old ledger).is_delivered(block)
-  }
-
-  // The choice is made from this area's blocks, and the recorder is given just that choice.
-  claim before Recorder.area_contents(_, area) { area == resize.area }
-  claim before resizing.blocks_to_overwrite(known, held, size) {
-    known == old ledger
-      and size == resize.size
-      and last Recorder.area_contents returned listed
-      and blocks_of(listed) == held
-  }
-
-  claim before Recorder.resize(_, _, _, dropped) {
-    last resizing.blocks_to_overwrite returned chosen and chosen == blocks_of(dropped)
-  }
-
-  // The result counts all that the recorder listed, less what it was told to drop.
-  claim if succeeds {
-    last Recorder.area_contents returned held
-      and last Recorder.resize(_, _, _, dropped) returned _
-      and result == blocks_of(held).size - blocks_of(dropped).size
-  }
-
-  // The chosen blocks leave the recorder, and every other block is left as it was.
-  claim if succeeds {
-    last resizing.blocks_to_overwrite returned chosen and every block: Block {
-      if chosen.has(block) {
-        has_left(ledger, block)
-      } else {
-        ledger.state(block) == (old ledger).state(block)
-      }
-    }
-  }
-
-  // No block outside the area changes, and none at all if what the area holds fits.
-  claim if succeeds {
-    last Recorder.area_contents returned held and every block: Block {
-      if blocks_of(held).size <= resize.size or not blocks_of(held).has(block) {
-        ledger.state(block) == (old ledger).state(block)
-      }
-    }
-  }
-
-  // Protected blocks never make a resize stop the run.
-  claim never fails Violation.overwrote_protected
-
-  held = unpack(recorder.area_contents(resize.area))
-  overwritten = resizing.blocks_to_overwrite(ledger, held, resize.size)
-  packed = pack(overwritten)
-  recorder.resize(resize.area, resize.size, packed)
-  enter_overwrites(edit ledger, packed)
-  held.size - overwritten.size
-}
-
-// The spans aren't unpacked, since one observation may overwrite billions of its own blocks.
-fn enter_overwrites(edit ledger: Ledger, spans: [Span]) {
-  claim every block: Block {
-    ledger.is_delivered(block) == (old ledger).is_delivered(block)
-  }
-
-  // Those blocks leave, and every other is left as it was.
-  claim if succeeds {
-    every block: Block {
-      leaves_if(any span in spans { span.has(block) }, old ledger, ledger, block)
-    }
-  }
-
-  for at, span in spans {
-    invariant every block: Block {
-      leaves_if(any done in spans[..at] { done.has(block) }, old ledger, ledger, block)
-    }
-
-    spec was = ledger
-    for index in Int(span.first)..Int(span.last) + 1 {
-      invariant every block: Block {
-        leaves_if(span.has(block) and block.index < index, was, ledger, block)
-      }
-
-      ledger.enter_overwrite(Block { observation: span.observation, index: u32(index) })
-    }
-  }
-}
-
-fn old_contact(edit recorder: Recorder, edit ledger: Ledger, contact: Contact) -> Playback {
-  claim if succeeds { is_playback_of(result, contact) }
-  claim if succeeds { adds_acknowledged(old ledger, ledger) }
-  claim if succeeds { adds_contact(old ledger, ledger) }
-  claim if succeeds { entered_one_contact(ledger.contacts) }
-
-  // The C model is audited and given the whole capacity. The ledger is given what it sends, and
-  // it's told of just the acknowledgments that the ledger entered.
-  claim before Recorder.play_back(_, capacity) {
-    capacity == contact.capacity
-      and last Recorder.contents returned contents
-      and (old ledger).agrees_with(blocks_of(contents))
-  }
-
-  claim before Ledger.enter_contact(_, _, sent) {
-    last Recorder.play_back returned played and blocks_of(played) == sent
-  }
-
-  claim before Recorder.acknowledge(_, flags) {
-    last Ledger.enter_contact returned entered and entered == flags
-  }
-
-  _ = audited_contents(recorder, ledger)
-  sent = unpack(recorder.play_back(contact.capacity))
-  (acknowledged, playback) = transmit(edit ledger, contact, sent)
-  for block in unpack(recorder.acknowledge(acknowledged)) { ledger.enter_erasure(block) }
-  playback
-}
-
-fn new_contact(edit recorder: Recorder, edit ledger: Ledger, contact: Contact) -> Playback {
-  claim if succeeds { is_playback_of(result, contact) and result.repeated == 0 }
-  claim if succeeds { adds_acknowledged(old ledger, ledger) }
-  claim if succeeds { adds_contact(old ledger, ledger) }
-  claim if succeeds { entered_one_contact(ledger.contacts) }
-
-  // The planner is given audited contents and the whole capacity, and the ledger is given its
-  // choice.
-  claim before planner.blocks_to_send(known, contents, capacity) {
-    known == old ledger
-      and capacity == contact.capacity
-      and last Recorder.contents returned listed
-      and listed == contents
-      and known.agrees_with(blocks_of(contents))
-  }
-
-  claim before Ledger.enter_contact(_, _, sent) {
-    last planner.blocks_to_send returned chosen and chosen == sent
-  }
-
-  // Every block that's acknowledged is erased at once.
-  claim if succeeds {
-    every block: Block {
-      if ledger.state(block) == State.acknowledged {
-        (old ledger).state(block) == State.acknowledged
-      }
-    }
-  }
-
-  sent = planner.blocks_to_send(ledger, audited_contents(recorder, ledger), contact.capacity)
-  (_, playback) = transmit(edit ledger, contact, sent)
-  erased = erase_delivered(edit recorder, ledger, sent)
-  for at, block in erased {
-    invariant every other: Block {
-      if ledger.state(other) == State.acknowledged {
-        (old ledger).state(other) == State.acknowledged or erased[at..].has(other)
-      }
-    }
-
-    ledger.enter_erasure(block)
-  }
-
-  playback
-}
-
-// The C model erases whatever it's told to, so this is the only place that tells it.
-fn erase_delivered(edit recorder: Recorder, ledger: Ledger, sent: [Block]) -> List<Block> {
-  claim before Recorder.erase(_, erased) {
-    every block in blocks_of(erased) { ledger.is_delivered(block) }
-  }
-
-  finished = planner.blocks_to_erase(ledger, sent)
-  recorder.erase(pack(finished))
-  finished
-}
-
-// Returns which of the blocks were acknowledged, and a summary for the report.
-fn transmit(edit ledger: Ledger, contact: Contact, sent: [Block]) -> (List<Bool>, Playback) {
-  claim if succeeds { is_playback_of(result.1, contact) }
-  claim if succeeds {
-    result.1.repeated == sent.count(block => (old ledger).is_delivered(block))
-  }
-
-  repeated = sent.count(block => ledger.is_delivered(block))
-  acknowledged = ledger.enter_contact(contact, sent)
-  bursts = sent
-    .chunks_by(block => block.observation)
-    .map(blocks => Burst { observation: blocks[0].observation, size: blocks.size })
-
-  playback = Playback { sent: bursts, acknowledged: acknowledged.count(flag => flag), repeated }
-  prove playback.sent.sum(burst => burst.size) == sent.size
-  (acknowledged, playback)
 }
