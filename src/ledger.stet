@@ -116,7 +116,7 @@ pub spec fn keeps_accounts(was: [Account], now: [Account]) -> Bool {
   }
 }
 
-spec fn Account.knows_if_home(self) -> Bool {
+pub spec fn Account.knows_if_home(self) -> Bool {
   @undelivered == @blocks.count(state => not state.is_delivered)
     and (@home_at is not none) == every state in @blocks { state.is_delivered }
 }
@@ -460,9 +460,10 @@ spec fn blocks_in(accounts: [Account], wanted: State) -> Int {
 
 // An observation is home once all of its blocks are delivered.
 pub fn Account.is_home(self) -> Bool {
+  proved require @knows_if_home()
   claim result == every state in @blocks { state is :acknowledged | :erased }
 
-  @blocks.all(state => state.is_delivered)
+  @home_at is not none
 }
 
 // Returns the numbers of the observations that are home by this ledger and not by the other.
