@@ -2,42 +2,36 @@
 import unicode
 import ./ledger { Account, Ledger, Tally }
 import ./mission { Contact, Mission, Observation }
-import ./replay { Outcome, Playback }
+import ./replay { Outcome, Playback, Version }
 import ./resizing
 import ./timing
 
 pub data Comparison { mission: Mission, legacy: Outcome, replacement: Outcome }
 
-pub fn Comparison.summary(self) -> Text {
-  var sections: List<Text> = [
-    @only_home("new", @replacement, "old", @legacy),
-    @only_home("old", @legacy, "new", @replacement),
-  ]
-
-  if @mission.has_deadlines() {
-    sections.push(@only_on_time("new", @replacement, "old", @legacy))
-    sections.push(@only_on_time("old", @legacy, "new", @replacement))
+fn Comparison.outcome(self, version: Version) -> read Outcome {
+  match version {
+    :legacy => @legacy
+    :replacement => @replacement
   }
+}
 
+// What a table of observations is about. `measure` heads the column that both versions share.
+table Topic | success: Str | measure: Str {
+  delivery  | "gets home"  | "blocks"
+  deadlines | "is on time" | "due"
+}
+
+pub fn Comparison.summary(self) -> Text {
+  var sections = @differences(:delivery)
+  if @mission.has_deadlines() { sections += @differences(:deadlines) }
   if @overfull_areas() is some(section) { sections.push(section) }
   sections.push(@totals())
   sections.join("\n")
 }
 
-pub fn Comparison.every_observation(self) -> Text {
-  var rows: List<List<Text>> = [["Observation", "kind", "blocks", "old", "new"]]
-  for number, observation in @mission.observations() {
-    rows.push([
-      observation.name,
-      kind(observation.is_protected),
-      "{observation.size}",
-      fates(@legacy.ledger.accounts[number].tally()),
-      fates(@replacement.ledger.accounts[number].tally()),
-    ])
-  }
+pub fn Comparison.every_observation(self) -> Text { @side_by_side(:delivery) }
 
-  unicode.format_table(rows, [:left, :left, :right])
-}
+pub fn Comparison.every_standing(self) -> Text { @side_by_side(:deadlines) }
 
 pub fn Comparison.every_contact(self) -> Text {
   observations = @mission.observations()
@@ -45,101 +39,83 @@ pub fn Comparison.every_contact(self) -> Text {
     ["Contact", "capacity", "version", "sent", "acknowledged", "in order"],
   ]
   for number, contact in @mission.contacts() {
-    name = if contact.is_missed { "{contact.name} (missed)" } else { contact.name }
-    rows.push(
-      playback_row(name, "{contact.capacity}", "old", @legacy.playbacks[number], observations)
-    )
-    rows.push(playback_row("", "", "new", @replacement.playbacks[number], observations))
+    for at, version in Version.all {
+      var row: List<Text> = if at == 0 { contact_cells(contact) } else { ["", ""] }
+      row.push(version.title)
+      rows.push(row + playback_cells(@outcome(version).playbacks[number], observations))
+    }
   }
 
   unicode.format_table(rows, [:left, :right, :left, :right, :right])
 }
 
-pub fn Comparison.every_standing(self) -> Text {
+fn contact_cells(contact: Contact) -> List<Text> {
+  name = if contact.is_missed { "{contact.name} (missed)" } else { contact.name }
+  [name, "{contact.capacity}"]
+}
+
+fn playback_cells(playback: Playback, observations: [Observation]) -> List<Text> {
+  bursts = playback.sent.map(burst => "{burst.size} {observations[burst.observation].name}")
+  ["{playback.slots_used()}", "{playback.acknowledged}", bursts.join(", ")]
+}
+
+fn Comparison.differences(self, topic: Topic) -> List<Text> {
+  [@only_in(:replacement, :legacy, topic), @only_in(:legacy, :replacement, topic)]
+}
+
+// Lists the observations that succeed in just this version, and how they fare in the other.
+fn Comparison.only_in(self, version: Version, other: Version, topic: Topic) -> Text {
+  ledger = @outcome(version).ledger
+  other_ledger = @outcome(other).ledger
+  numbers = match topic {
+    :delivery => ledger.home_unlike(other_ledger)
+    :deadlines => timing.on_time_unlike(ledger, other_ledger)
+  }
+
+  heading = "Only the {version.title} version {topic.success}:"
+  if numbers.is_empty() { return "{heading} nothing\n" }
+
+  columns: List<Text> = ["observation", "kind", topic.measure, "in the {other.title} version"]
+  "{heading}\n{@observation_table(topic, columns, numbers, [other])}"
+}
+
+fn Comparison.side_by_side(self, topic: Topic) -> Text {
+  columns = headings(["Observation", "kind", topic.measure])
+  numbers = List.filled_by(@legacy.ledger.accounts.size, number => number)
+  @observation_table(topic, columns, numbers, Version.all)
+}
+
+// Has a row for each of these observations, which ends with how it fares in each of these versions.
+fn Comparison.observation_table(
+  self,
+  topic: Topic,
+  take columns: List<Text>,
+  numbers: [Int],
+  versions: [Version],
+) -> Text {
+  observations = @mission.observations()
   contacts = @mission.contacts()
-  var rows: List<List<Text>> = [["Observation", "kind", "due", "old", "new"]]
-  for number, observation in @mission.observations() {
-    rows.push([
-      observation.name,
-      kind(observation.is_protected),
-      due_text(@legacy.ledger.accounts[number]),
-      standing_text(@legacy.ledger, number, contacts),
-      standing_text(@replacement.ledger, number, contacts),
-    ])
+  var rows: List<List<Text>> = [columns]
+  for number in numbers {
+    observation = observations[number]
+    measure = match topic {
+      :delivery => "{observation.size}"
+      :deadlines => due_text(@legacy.ledger.accounts[number])  // It's the same in both versions.
+    }
+
+    var row: List<Text> = [observation.name, kind(observation.is_protected), measure]
+    for version in versions {
+      ledger = @outcome(version).ledger
+      row.push(match topic {
+        :delivery => fates(ledger.accounts[number].tally())
+        :deadlines => standing_text(ledger, number, contacts)
+      })
+    }
+
+    rows.push(row)
   }
 
   unicode.format_table(rows, [:left, :left, :right])
-}
-
-fn playback_row(
-  contact: Str,
-  capacity: Str,
-  version: Str,
-  playback: Playback,
-  observations: [Observation],
-) -> List<Text> {
-  bursts = playback.sent.map(burst => "{burst.size} {observations[burst.observation].name}")
-  [
-    contact,
-    capacity,
-    version,
-    "{playback.slots_used()}",
-    "{playback.acknowledged}",
-    bursts.join(", "),
-  ]
-}
-
-fn Comparison.only_home(
-  self,
-  title: Str,
-  outcome: Outcome,
-  other_title: Str,
-  other: Outcome,
-) -> Text {
-  heading = "Only the {title} version gets home:"
-  numbers = outcome.ledger.home_unlike(other.ledger)
-  if numbers.is_empty() { return "{heading} nothing\n" }
-
-  observations = @mission.observations()
-  var rows: List<List<Text>> = [["observation", "kind", "blocks", "in the {other_title} version"]]
-  for number in numbers {
-    observation = observations[number]
-    rows.push([
-      observation.name,
-      kind(observation.is_protected),
-      "{observation.size}",
-      fates(other.ledger.accounts[number].tally()),
-    ])
-  }
-
-  "{heading}\n{unicode.format_table(rows, [:left, :left, :right])}"
-}
-
-fn Comparison.only_on_time(
-  self,
-  title: Str,
-  outcome: Outcome,
-  other_title: Str,
-  other: Outcome,
-) -> Text {
-  heading = "Only the {title} version is on time:"
-  numbers = timing.on_time_unlike(outcome.ledger, other.ledger)
-  if numbers.is_empty() { return "{heading} nothing\n" }
-
-  observations = @mission.observations()
-  contacts = @mission.contacts()
-  var rows: List<List<Text>> = [["observation", "kind", "due", "in the {other_title} version"]]
-  for number in numbers {
-    observation = observations[number]
-    rows.push([
-      observation.name,
-      kind(observation.is_protected),
-      due_text(outcome.ledger.accounts[number]),
-      standing_text(other.ledger, number, contacts),
-    ])
-  }
-
-  "{heading}\n{unicode.format_table(rows, [:left, :left, :right])}"
 }
 
 fn Comparison.overfull_areas(self) -> Text? {
@@ -147,16 +123,12 @@ fn Comparison.overfull_areas(self) -> Text? {
   numbers = resizing.overfull(resizes, @legacy.holdings, @replacement.holdings)
   if numbers.is_empty() { return none }
 
-  var rows: List<List<Text>> = [["area", "line", "size", "old holds", "new holds"]]
+  columns: List<Text> = ["area", "line", "size"]
+  var rows: List<List<Text>> = [columns + Version.all.map(version => "{version.title} holds")]
   for number in numbers {
     resize = resizes[number]
-    rows.push([
-      @mission.areas[resize.area].name,
-      "{resize.line_number}",
-      "{resize.size}",
-      "{@legacy.holdings[number]}",
-      "{@replacement.holdings[number]}",
-    ])
+    row: List<Text> = [@mission.areas[resize.area].name, "{resize.line_number}", "{resize.size}"]
+    rows.push(row + Version.all.map(version => "{@outcome(version).holdings[number]}"))
   }
 
   heading = "Protected blocks keep an area over its size:"
@@ -164,13 +136,19 @@ fn Comparison.overfull_areas(self) -> Text? {
 }
 
 fn Comparison.totals(self) -> Text {
-  var rows: List<List<Text>> = [["Totals", "old", "new"]]
-  new_figures = @figures(@replacement)
-  for at, (label, old_figure) in @figures(@legacy) {
-    rows.push([label, "{old_figure}", "{new_figures[at].1}"])
+  figures = Version.all.map(version => @figures(@outcome(version)))
+  var rows: List<List<Text>> = [headings(["Totals"])]
+  for at, (label, _) in figures[0] {
+    row: List<Text> = [label]
+    rows.push(row + figures.map(column => "{column[at].1}"))
   }
 
   unicode.format_table(rows, [:left, :right, :right])
+}
+
+// These headings, and then one for each version.
+fn headings(take first: List<Text>) -> List<Text> {
+  first + Version.all.map(version => "{version.title}")
 }
 
 fn Comparison.figures(self, outcome: Outcome) -> List<(Text, Int)> {
