@@ -6,17 +6,21 @@ import ./ledger { Account, Ledger, State }
 import ./mission { Block }
 import ./spans { Span, blocks_of, front, locate, pack, reordering_keeps_blocks, splits_at, unpack }
 
-// `due` is an urgent observation's due contact. The others' is `not_urgent`, which sorts after
-// those.
-data Candidate { span: Span, is_routine: Bool, due: Int, is_damaged: Bool, blocks_left: Size }
+// An observation's place in the queue. Ranks are compared field by field, and the lowest goes
+// first.
+data Rank {
+  is_routine: Bool,
+  due: Int,  // Its due contact if it's urgent, or else `not_urgent`.
+  is_damaged: Bool,
+  blocks_left: Int,
+  observation: u32,
+}
+
+Rank is Ordered
 
 const not_urgent = Int.max_value()
 
-type Rank = (Bool, Int, Bool, Int, u32)
-
-fn Candidate.rank(self) -> Rank {
-  (@is_routine, @due, @is_damaged, @blocks_left, @span.observation)
-}
+data Candidate { span: Span, rank: Rank }
 
 // Chooses a block for each slot of a contact, from what the recorder has `listed`. Protected blocks
 // go first, and within each kind the urgent observations, earliest due first. Then whole
@@ -79,33 +83,33 @@ fn queue_for(ledger: Ledger, waiting: [Span], capacity: u32) -> List<Span> {
   claim is_in_order(ledger, blocks, capacity, blocks_of(result))
 
   var queue = candidates(ledger, waiting)
-  queue.sort_by(it => it.rank())
+  queue.sort_by(it => it.rank)
   prove supposes_all_fit(ledger, blocks, queue)
   var order = queue.map(it => it.span)
   cut = locate(order, capacity).map(place => place.0) else queue.size
   proof reordering_keeps_blocks(waiting, order)
   prove every it in queue {
-    (slots_needed(ledger, blocks, it.rank()) > capacity)
-      == (cut < queue.size and queue[cut].rank() <= it.rank())
+    (slots_needed(ledger, blocks, it.exact_rank()) > capacity)
+      == (cut < queue.size and queue[cut].rank <= it.rank)
   } by {
-    overflows_from_the_cut(ledger, blocks, queue, capacity, cut, it.rank())
+    overflows_from_the_cut(ledger, blocks, queue, capacity, cut, it.exact_rank())
   }
 
   // An observation that's due now isn't urgent unless all of it fits. Each kind's are queued
   // smallest first, so once one is cut off, none behind it would fit in the slots that it gives up.
   // Nor would a routine one get a protected one's slots.
   now = ledger.contacts + 1
-  if queue[cut..].any(it => it.due == now) {
-    cut_off = queue[cut].rank()
-    queue = queue.map(it => if it.due == now and it.rank() >= cut_off {
-      Candidate { ..it, due: not_urgent }
+  if queue[cut..].any(it => it.rank.due == now) {
+    cut_off = queue[cut].rank
+    queue = queue.map(it => if it.rank.due == now and it.rank >= cut_off {
+      Candidate { ..it, rank: Rank { ..it.rank, due: not_urgent } }
     } else {
       it
     })
 
     prove has_final_ranks(ledger, blocks, capacity, queue)
     prove queue.map(it => it.span) == order
-    queue.sort_by(it => it.rank())
+    queue.sort_by(it => it.rank)
     order = queue.map(it => it.span)
     proof reordering_keeps_blocks(waiting, order)
   }
@@ -114,31 +118,40 @@ fn queue_for(ledger: Ledger, waiting: [Span], capacity: u32) -> List<Span> {
   order
 }
 
-spec fn rank(ledger: Ledger, contents: [Block], capacity: u32, block: Block) -> Rank {
+// The claims' own Rank, whose numbers have no limit.
+spec data ExactRank {
+  is_routine: Bool,
+  due: Int,
+  is_damaged: Bool,
+  blocks_left: Int,
+  observation: u32,
+}
+
+ExactRank is Ordered
+
+spec fn rank(ledger: Ledger, contents: [Block], capacity: u32, block: Block) -> ExactRank {
   rank_among(ledger, contents.filter(other => is_waiting(ledger, other)), capacity, block)
 }
 
-spec fn rank_among(ledger: Ledger, waiting: [Block], capacity: u32, block: Block) -> Rank {
+spec fn rank_among(ledger: Ledger, waiting: [Block], capacity: u32, block: Block) -> ExactRank {
   turn = rank_if_it_fits(ledger, waiting, block)
-  wont_fit = turn.1 == ledger.contacts + 1 and slots_needed(ledger, waiting, turn) > capacity
-  if wont_fit { (turn.0, not_urgent, turn.2, turn.3, turn.4) } else { turn }
+  wont_fit = turn.due == ledger.contacts + 1 and slots_needed(ledger, waiting, turn) > capacity
+  if wont_fit { ExactRank { ..turn, due: not_urgent } } else { turn }
 }
 
 // Counts the blocks of the observation with this turn, and of all whose turn is earlier.
-spec fn slots_needed(ledger: Ledger, waiting: [Block], turn: Rank) -> Int {
+spec fn slots_needed(ledger: Ledger, waiting: [Block], turn: ExactRank) -> Int {
   waiting.count(other => rank_if_it_fits(ledger, waiting, other) <= turn)
 }
 
-spec fn rank_if_it_fits(ledger: Ledger, waiting: [Block], block: Block) -> Rank {
-  due = reachable_due(ledger, block) else not_urgent
-  blocks_left = waiting.count(other => other.observation == block.observation)
-  (
-    not ledger.is_protected(block),
-    due,
-    has_lost_a_block(ledger, block),
-    blocks_left,
-    block.observation,
-  )
+spec fn rank_if_it_fits(ledger: Ledger, waiting: [Block], block: Block) -> ExactRank {
+  ExactRank {
+    is_routine: not ledger.is_protected(block),
+    due: reachable_due(ledger, block) else not_urgent,
+    is_damaged: has_lost_a_block(ledger, block),
+    blocks_left: waiting.count(other => other.observation == block.observation),
+    observation: block.observation,
+  }
 }
 
 // The due contact of the block's observation, unless that's past or it can't get home.
@@ -169,13 +182,15 @@ fn candidates(ledger: Ledger, waiting: [Span]) -> List<Candidate> {
 
   waiting.map(span => {
     account = ledger.accounts[span.observation]
-    Candidate {
-      span,
+    rank = Rank {
       is_routine: not account.is_protected,
       due: urgency(account, ledger.contacts + 1),
       is_damaged: account.is_damaged,
       blocks_left: blocks_left.get(span.observation) else panic("every span was counted"),
+      observation: span.observation,
     }
+
+    Candidate { span, rank }
   })
 }
 

@@ -6,8 +6,15 @@ spec fn Candidate.lead(self) -> Block {
   Block { observation: @span.observation, index: @span.first }
 }
 
+spec fn Candidate.exact_rank(self) -> ExactRank {
+  Rank { is_routine, due, is_damaged, blocks_left, observation } = @rank
+  ExactRank { is_routine, due, is_damaged, blocks_left, observation }
+}
+
 spec fn supposes_all_fit(ledger: Ledger, waiting: [Block], queue: [Candidate]) -> Bool {
-  every it in queue { it.rank() == rank_if_it_fits(ledger, waiting, it.lead()) }
+  every it in queue {
+    it.exact_rank() == rank_if_it_fits(ledger, waiting, it.lead())
+  }
 }
 
 spec fn has_final_ranks(
@@ -17,7 +24,7 @@ spec fn has_final_ranks(
   queue: [Candidate],
 ) -> Bool {
   every it in queue {
-    it.rank() == rank_among(ledger, waiting, capacity, it.lead())
+    it.exact_rank() == rank_among(ledger, waiting, capacity, it.lead())
   }
 }
 
@@ -38,22 +45,22 @@ proof fn overflows_from_the_cut(
   queue: [Candidate],
   capacity: u32,
   cut: Int,
-  turn: Rank,
+  turn: ExactRank,
 ) {
   spec order = queue.map(it => it.span)
 
   require is_permutation(blocks_of(order), waiting)
-  require queue.sorted((a, b) => a.rank() < b.rank()) and supposes_all_fit(ledger, waiting, queue)
+  require queue.sorted((a, b) => a.rank < b.rank) and supposes_all_fit(ledger, waiting, queue)
   require 0 <= cut <= queue.size and blocks_of(order[..cut]).size <= capacity
   require cut == queue.size or capacity < blocks_of(order[..cut + 1]).size
 
   claim (slots_needed(ledger, waiting, turn) > capacity)
-    == (cut < queue.size and queue[cut].rank() <= turn)
+    == (cut < queue.size and queue[cut].exact_rank() <= turn)
 
   prove slots_needed(ledger, waiting, turn)
     == blocks_of(order).count(other => rank_if_it_fits(ledger, waiting, other) <= turn)
 
-  if cut < queue.size and queue[cut].rank() <= turn {
+  if cut < queue.size and queue[cut].exact_rank() <= turn {
     splits_at(order, cut + 1)
     ahead = blocks_of(order[..cut + 1])
     prove every block in ahead { rank_if_it_fits(ledger, waiting, block) <= turn }
@@ -84,7 +91,7 @@ proof fn blocks_follow_their_spans(
   queue: [Candidate],
   capacity: u32,
 ) {
-  require queue.sorted((a, b) => a.rank() < b.rank())
+  require queue.sorted((a, b) => a.rank < b.rank)
     and has_final_ranks(ledger, waiting, capacity, queue)
   claim is_in_order(ledger, waiting, capacity, blocks_of(queue.map(it => it.span)))
 
@@ -93,9 +100,12 @@ proof fn blocks_follow_their_spans(
     earlier = blocks_of(rest.map(it => it.span))
     blocks_follow_their_spans(ledger, waiting, rest, capacity)
     prove blocks_of(queue.map(it => it.span)) == earlier + last.span.blocks()
-    prove every block in earlier { rank_among(ledger, waiting, capacity, block) <= last.rank() }
+    prove every block in earlier {
+      rank_among(ledger, waiting, capacity, block) <= last.exact_rank()
+    }
+
     prove every block in last.span.blocks() {
-      rank_among(ledger, waiting, capacity, block) == last.rank()
+      rank_among(ledger, waiting, capacity, block) == last.exact_rank()
     }
   }
 }
@@ -216,7 +226,7 @@ spec fn is_pressing(ledger: Ledger, block: Block) -> Bool {
 // the rule itself, which counts only the slots that are really taken.
 pub proof fn urgent_just_if_it_fits(ledger: Ledger, waiting: [Block], capacity: u32, block: Block) {
   require waiting.has(block) and is_due_now(ledger, block)
-  claim (rank_among(ledger, waiting, capacity, block).1 != not_urgent)
+  claim (rank_among(ledger, waiting, capacity, block).due != not_urgent)
     == (waiting.count(other => other.observation == block.observation)
       <= slots_left(ledger, waiting, capacity, block))
   decreases slots_needed(ledger, waiting, rank_if_it_fits(ledger, waiting, block))
