@@ -1,10 +1,10 @@
 // The new version's decisions. They're given only what's on board and what has already happened, so
 // they can't see a missed pass or a lost acknowledgment coming.
-part planner_proof
+part planner_spec, planner_proof
 
 import ./ledger { Account, Ledger, State }
 import ./mission { Block }
-import ./spans { Span, blocks_of, front, locate, pack, reordering_keeps_blocks, splits_at, unpack }
+import ./spans { Span, blocks_of, front, pack, reordering_keeps_blocks, splits_at, unpack }
 
 // An observation's place in the queue. Ranks are compared field by field, and the lowest goes
 // first.
@@ -20,11 +20,25 @@ Rank is Ordered
 
 const not_urgent = Int.max_value()
 
-data Candidate { span: Span, rank: Rank }
+// A span and its rank. Every contact sorts these, and holding a whole Rank would slow that down.
+data Candidate { span: Span, is_routine: Bool, due: Int, is_damaged: Bool, blocks_left: Size }
+
+fn Candidate.rank(self) -> Rank {
+  Rank {
+    is_routine: @is_routine,
+    due: @due,
+    is_damaged: @is_damaged,
+    blocks_left: @blocks_left,
+    observation: @span.observation,
+  }
+}
 
 // Chooses a block for each slot of a contact, from what the recorder has `listed`. Protected blocks
 // go first, and within each kind the urgent observations, earliest due first. Then whole
-// observations go before damaged ones, and those nearest to home before the rest.
+// observations go before damaged ones, those nearest to home before the rest, and older ones first.
+//
+// An observation with a deadline is urgent unless it's damaged or past due. But one that's due now
+// is urgent only if all its waiting blocks fit in the slots that are left when its turn comes.
 pub fn blocks_to_send(ledger: Ledger, listed: [Span], capacity: u32) -> List<Block> {
   spec contents = blocks_of(listed)
 
@@ -82,90 +96,13 @@ fn queue_for(ledger: Ledger, waiting: [Span], capacity: u32) -> List<Span> {
   claim is_permutation(blocks_of(result), blocks)
   claim is_in_order(ledger, blocks, capacity, blocks_of(result))
 
-  var queue = candidates(ledger, waiting)
-  queue.sort_by(it => it.rank)
-  prove supposes_all_fit(ledger, blocks, queue)
-  var order = queue.map(it => it.span)
-  cut = locate(order, capacity).map(place => place.0) else queue.size
-  proof reordering_keeps_blocks(waiting, order)
-  prove every it in queue {
-    (slots_needed(ledger, blocks, it.exact_rank()) > capacity)
-      == (cut < queue.size and queue[cut].rank <= it.rank)
-  } by {
-    overflows_from_the_cut(ledger, blocks, queue, capacity, cut, it.exact_rank())
-  }
-
-  // An observation that's due now isn't urgent unless all of it fits. Each kind's are queued
-  // smallest first, so once one is cut off, none behind it would fit in the slots that it gives up.
-  // Nor would a routine one get a protected one's slots.
-  now = ledger.contacts + 1
-  if queue[cut..].any(it => it.rank.due == now) {
-    cut_off = queue[cut].rank
-    queue = queue.map(it => if it.rank.due == now and it.rank >= cut_off {
-      Candidate { ..it, rank: Rank { ..it.rank, due: not_urgent } }
-    } else {
-      it
-    })
-
-    prove has_final_ranks(ledger, blocks, capacity, queue)
-    prove queue.map(it => it.span) == order
-    queue.sort_by(it => it.rank)
-    order = queue.map(it => it.span)
-    proof reordering_keeps_blocks(waiting, order)
-  }
-
+  hopeful = sorted_by_rank(candidates(ledger, waiting))
+  queue = put_off_what_wont_fit(ledger, waiting, hopeful, capacity)
   proof blocks_follow_their_spans(ledger, blocks, queue, capacity)
-  order
+  queue.map(it => it.span)
 }
 
-// The claims' own Rank, whose numbers have no limit.
-spec data ExactRank {
-  is_routine: Bool,
-  due: Int,
-  is_damaged: Bool,
-  blocks_left: Int,
-  observation: u32,
-}
-
-ExactRank is Ordered
-
-spec fn rank(ledger: Ledger, contents: [Block], capacity: u32, block: Block) -> ExactRank {
-  rank_among(ledger, contents.filter(other => is_waiting(ledger, other)), capacity, block)
-}
-
-spec fn rank_among(ledger: Ledger, waiting: [Block], capacity: u32, block: Block) -> ExactRank {
-  turn = rank_if_it_fits(ledger, waiting, block)
-  wont_fit = turn.due == ledger.contacts + 1 and slots_needed(ledger, waiting, turn) > capacity
-  if wont_fit { ExactRank { ..turn, due: not_urgent } } else { turn }
-}
-
-// Counts the blocks of the observation with this turn, and of all whose turn is earlier.
-spec fn slots_needed(ledger: Ledger, waiting: [Block], turn: ExactRank) -> Int {
-  waiting.count(other => rank_if_it_fits(ledger, waiting, other) <= turn)
-}
-
-spec fn rank_if_it_fits(ledger: Ledger, waiting: [Block], block: Block) -> ExactRank {
-  ExactRank {
-    is_routine: not ledger.is_protected(block),
-    due: reachable_due(ledger, block) else not_urgent,
-    is_damaged: has_lost_a_block(ledger, block),
-    blocks_left: waiting.count(other => other.observation == block.observation),
-    observation: block.observation,
-  }
-}
-
-// The due contact of the block's observation, unless that's past or it can't get home.
-spec fn reachable_due(ledger: Ledger, block: Block) -> Int? {
-  account = try ledger.accounts.get(block.observation)
-  due = try account.due
-  if due <= ledger.contacts or has_lost_a_block(ledger, block) { none } else { due }
-}
-
-spec fn has_lost_a_block(ledger: Ledger, block: Block) -> Bool {
-  ledger.accounts.get(block.observation) is some(account)
-    and any state in account.blocks { state.is_lost }
-}
-
+// Ranks each span, supposing that every observation which is due now will fit.
 fn candidates(ledger: Ledger, waiting: [Span]) -> List<Candidate> {
   claim result.map(it => it.span) == waiting
   claim supposes_all_fit(ledger, blocks_of(waiting), result)
@@ -182,22 +119,72 @@ fn candidates(ledger: Ledger, waiting: [Span]) -> List<Candidate> {
 
   waiting.map(span => {
     account = ledger.accounts[span.observation]
-    rank = Rank {
+    Candidate {
+      span,
       is_routine: not account.is_protected,
       due: urgency(account, ledger.contacts + 1),
       is_damaged: account.is_damaged,
       blocks_left: blocks_left.get(span.observation) else panic("every span was counted"),
-      observation: span.observation,
     }
-
-    Candidate { span, rank }
   })
 }
 
-// This supposes that the observation will fit, if it's due now.
 fn urgency(account: Account, now: Int) -> Int {
   if account.due is some(due) and due >= now and not account.is_damaged { due } else { not_urgent }
 }
+
+fn sorted_by_rank(take queue: List<Candidate>) -> List<Candidate> {
+  claim is_permutation(result, old queue) and is_sorted_by_rank(result)
+  claim is_permutation(blocks_in(result), blocks_in(old queue))
+
+  queue.sort_by(it => it.rank())
+  proof reordering_keeps_blocks((old queue).map(it => it.span), queue.map(it => it.span))
+  queue
+}
+
+// An observation that's due now isn't urgent unless all of it fits. Each kind's are queued smallest
+// first, so once one is cut off, none behind it would fit in the slots that it gives up. Nor would
+// a routine one get a protected one's slots. So one look at the cut finds them all.
+fn put_off_what_wont_fit(
+  ledger: Ledger,
+  waiting: [Span],
+  take queue: List<Candidate>,
+  capacity: u32,
+) -> List<Candidate> {
+  spec blocks = blocks_of(waiting)
+
+  proved require is_queue_of(blocks, queue) and supposes_all_fit(ledger, blocks, queue)
+  claim is_queue_of(blocks, result) and has_final_ranks(ledger, blocks, capacity, result)
+
+  now = ledger.contacts + 1
+  cut = first_cut_off(queue, capacity)
+  proof what_wont_fit_is_behind_the_cut(ledger, blocks, queue, capacity, cut)
+  if not queue[cut..].any(it => it.due == now) { return queue }
+
+  cut_off = queue[cut].rank()
+  reranked = queue.map(it => if it.due == now and it.rank() >= cut_off { it.put_off() } else { it })
+  prove has_final_ranks(ledger, blocks, capacity, reranked)
+  prove reranked.map(it => it.span) == queue.map(it => it.span)
+  sorted_by_rank(reranked)
+}
+
+// Finds the first span that doesn't get all its slots. Returns the queue's size if there's none.
+fn first_cut_off(queue: [Candidate], capacity: u32) -> Size {
+  claim is_cut_at(queue, capacity, result)
+
+  var slots_left: Int = capacity
+  for at, it in queue {
+    invariant slots_left >= 0
+      and blocks_of(queue.map(other => other.span)[..at]).size + slots_left == capacity
+
+    if it.span.size() > slots_left { return at }
+    slots_left -= it.span.size()
+  }
+
+  queue.size
+}
+
+fn Candidate.put_off(self) -> Candidate { Candidate { ..self, due: not_urgent } }
 
 // Every acknowledged block is erased at once, even if the one before it has to be sent again.
 pub fn blocks_to_erase(ledger: Ledger, sent: [Block]) -> List<Block> {

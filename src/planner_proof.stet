@@ -7,8 +7,26 @@ spec fn Candidate.lead(self) -> Block {
 }
 
 spec fn Candidate.exact_rank(self) -> ExactRank {
-  Rank { is_routine, due, is_damaged, blocks_left, observation } = @rank
+  Rank { is_routine, due, is_damaged, blocks_left, observation } = @rank()
   ExactRank { is_routine, due, is_damaged, blocks_left, observation }
+}
+
+spec fn blocks_in(queue: [Candidate]) -> [Block] { blocks_of(queue.map(it => it.span)) }
+
+spec fn is_sorted_by_rank(queue: [Candidate]) -> Bool {
+  queue.sorted((a, b) => a.rank() < b.rank())
+}
+
+spec fn is_queue_of(waiting: [Block], queue: [Candidate]) -> Bool {
+  is_permutation(blocks_in(queue), waiting) and is_sorted_by_rank(queue)
+}
+
+// The spans before the cut fit in the contact, and one more wouldn't.
+spec fn is_cut_at(queue: [Candidate], capacity: u32, cut: Int) -> Bool {
+  order = queue.map(it => it.span)
+  0 <= cut <= queue.size
+    and blocks_of(order[..cut]).size <= capacity
+    and (cut == queue.size or capacity < blocks_of(order[..cut + 1]).size)
 }
 
 spec fn supposes_all_fit(ledger: Ledger, waiting: [Block], queue: [Candidate]) -> Bool {
@@ -38,6 +56,24 @@ spec fn is_in_order(ledger: Ledger, waiting: [Block], capacity: u32, queue: [Blo
   }
 }
 
+proof fn what_wont_fit_is_behind_the_cut(
+  ledger: Ledger,
+  waiting: [Block],
+  queue: [Candidate],
+  capacity: u32,
+  cut: Int,
+) {
+  require is_queue_of(waiting, queue) and supposes_all_fit(ledger, waiting, queue)
+  require is_cut_at(queue, capacity, cut)
+
+  claim every it in queue {
+    (slots_needed(ledger, waiting, it.exact_rank()) > capacity)
+      == (cut < queue.size and queue[cut].rank() <= it.rank())
+  } by {
+    overflows_from_the_cut(ledger, waiting, queue, capacity, cut, it.exact_rank())
+  }
+}
+
 // The turns that don't fit are those from the first span that's cut off.
 proof fn overflows_from_the_cut(
   ledger: Ledger,
@@ -49,10 +85,8 @@ proof fn overflows_from_the_cut(
 ) {
   spec order = queue.map(it => it.span)
 
-  require is_permutation(blocks_of(order), waiting)
-  require queue.sorted((a, b) => a.rank < b.rank) and supposes_all_fit(ledger, waiting, queue)
-  require 0 <= cut <= queue.size and blocks_of(order[..cut]).size <= capacity
-  require cut == queue.size or capacity < blocks_of(order[..cut + 1]).size
+  require is_queue_of(waiting, queue) and supposes_all_fit(ledger, waiting, queue)
+  require is_cut_at(queue, capacity, cut)
 
   claim (slots_needed(ledger, waiting, turn) > capacity)
     == (cut < queue.size and queue[cut].exact_rank() <= turn)
@@ -91,8 +125,7 @@ proof fn blocks_follow_their_spans(
   queue: [Candidate],
   capacity: u32,
 ) {
-  require queue.sorted((a, b) => a.rank < b.rank)
-    and has_final_ranks(ledger, waiting, capacity, queue)
+  require is_sorted_by_rank(queue) and has_final_ranks(ledger, waiting, capacity, queue)
   claim is_in_order(ledger, waiting, capacity, blocks_of(queue.map(it => it.span)))
 
   if queue.last() is some(last) {

@@ -86,7 +86,7 @@ pub fn front(spans: [Span], count: Size) -> List<Span> {
 }
 
 // Finds which span has the block at this position among them all, and its position in that span.
-pub fn locate(spans: [Span], position: Size) -> (Size, Int)? {
+fn locate(spans: [Span], position: Size) -> (Size, Int)? {
   claim (result is none) == (position >= blocks_of(spans).size)
   claim if result is some((at, offset)) {
     at < spans.size
