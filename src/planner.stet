@@ -1,6 +1,6 @@
 // The new version's decisions. They're given only what's on board and what has already happened, so
 // they can't see a missed pass or a lost acknowledgment coming.
-part planner_spec, planner_proof
+part planner_spec, planner_proof, planner_deadlines_proof
 
 import ./ledger { Account, Ledger, State }
 import ./mission { Block }
