@@ -9,15 +9,16 @@ struct cell {
   bool is_protected;
 };
 
+/* A ring of cells, each of which holds one span. */
 struct area {
   struct cell *cells;
   uint32_t cell_count; /* Cells are added as they're needed. */
   uint32_t read;
   uint32_t write;
-  uint32_t used; /* The two positions are equal both when no cell is used and when all are. */
-  uint32_t size; /* These three count blocks. */
-  uint32_t held;
-  uint32_t in_flight; /* How many were sent in the contact that's under way. */
+  uint32_t cells_used; /* The two positions are equal both when no cell is used and when all are. */
+  uint32_t size_in_blocks;
+  uint32_t blocks_held;
+  uint32_t blocks_in_flight; /* Those that were sent in the contact that's under way. */
 };
 
 struct ssr {
@@ -26,11 +27,11 @@ struct ssr {
   struct area areas[];
 };
 
-static uint32_t size_of(struct ssr_span span) { return span.last - span.first + 1; }
+static uint32_t blocks_in(struct ssr_span span) { return span.last - span.first + 1; }
 
-/* Returns the span's first blocks, up to `most`, which is at least 1. */
-static struct ssr_span front_of(struct ssr_span span, uint32_t most) {
-  if (size_of(span) > most) span.last = span.first + most - 1;
+/* Returns the span's first blocks, up to `max_blocks`, which is at least 1. */
+static struct ssr_span front_of(struct ssr_span span, uint32_t max_blocks) {
+  if (blocks_in(span) > max_blocks) span.last = span.first + max_blocks - 1;
   return span;
 }
 
@@ -60,26 +61,26 @@ static bool add_cells(struct area *area) {
 
 /* Returns false if there's no memory. */
 static bool append(struct ssr *ssr, struct area *area, struct cell cell) {
-  if (area->used == area->cell_count && !add_cells(area)) return false;
+  if (area->cells_used == area->cell_count && !add_cells(area)) return false;
 
   area->cells[area->write] = cell;
   area->write = advance(area, area->write, 1);
-  area->held += size_of(cell.span);
-  area->used++;
+  area->blocks_held += blocks_in(cell.span);
+  area->cells_used++;
   ssr->cells_used++;
   return true;
 }
 
-/* Takes up to `most` blocks from the oldest cell. */
-static struct ssr_span release_oldest(struct ssr *ssr, struct area *area, uint32_t most) {
+/* Takes up to `max_blocks` from the oldest cell. */
+static struct ssr_span release_oldest(struct ssr *ssr, struct area *area, uint32_t max_blocks) {
   struct ssr_span *oldest = &area->cells[area->read].span;
-  struct ssr_span released = front_of(*oldest, most);
-  area->held -= size_of(released);
+  struct ssr_span released = front_of(*oldest, max_blocks);
+  area->blocks_held -= blocks_in(released);
   if (released.last < oldest->last) {
     oldest->first = released.last + 1;
   } else {
     area->read = advance(area, area->read, 1);
-    area->used--;
+    area->cells_used--;
     ssr->cells_used--;
   }
 
@@ -93,7 +94,7 @@ struct ssr *ssr_open(const uint32_t *area_sizes, size_t area_count) {
   ssr->area_count = area_count;
   for (size_t i = 0; i < area_count; i++) {
     assert(area_sizes[i] >= 1);
-    ssr->areas[i].size = area_sizes[i];
+    ssr->areas[i].size_in_blocks = area_sizes[i];
   }
 
   return ssr;
@@ -109,37 +110,42 @@ bool ssr_record(struct ssr *ssr, size_t area_number, uint32_t observation, uint3
   assert(area_number < ssr->area_count && size >= 1);
   struct area *area = &ssr->areas[area_number];
   *stored = 0;
-  if (area->held > area->size) return true;
+  if (area->blocks_held > area->size_in_blocks) return true;
 
-  uint32_t room = area->size - area->held;
-  while (room < size && area->used > 0 && !area->cells[area->read].is_protected) {
+  uint32_t room = area->size_in_blocks - area->blocks_held;
+  while (room < size && area->cells_used > 0 && !area->cells[area->read].is_protected) {
     struct ssr_span oldest = release_oldest(ssr, area, size - room);
     overwritten(context, oldest);
-    room += size_of(oldest);
+    room += blocks_in(oldest);
   }
 
   if (room == 0) return true;
 
   struct ssr_span span = {observation, 0, size - 1};
-  if (room < size && area->used == 0 && !is_protected) { /* It wraps around onto its own start. */
+  if (room < size && area->cells_used == 0 && !is_protected) {
+    /* It wraps around onto its own start. */
     span.first = size - room;
     overwritten(context, (struct ssr_span){observation, 0, span.first - 1});
   }
 
+  /*
+   * Every block up to the last that's kept went in. If the observation wrapped, that counts those
+   * before span.first, which it has already overwritten. Only the blocks after it were refused.
+   */
   span = front_of(span, room);
   *stored = span.last + 1;
   return append(ssr, area, (struct cell){span, is_protected});
 }
 
-size_t ssr_count(const struct ssr *ssr) { return ssr->cells_used; }
+size_t ssr_count_spans(const struct ssr *ssr) { return ssr->cells_used; }
 
-uint32_t ssr_count_area(const struct ssr *ssr, size_t area_number) {
+uint32_t ssr_count_area_spans(const struct ssr *ssr, size_t area_number) {
   assert(area_number < ssr->area_count);
-  return ssr->areas[area_number].used;
+  return ssr->areas[area_number].cells_used;
 }
 
 static void list_area(const struct area *area, ssr_visitor *visit, void *context) {
-  for (uint32_t offset = 0; offset < area->used; offset++) {
+  for (uint32_t offset = 0; offset < area->cells_used; offset++) {
     visit(context, cell_at(area, offset)->span);
   }
 }
@@ -161,8 +167,8 @@ static bool precedes(const struct ssr_span *a, const struct ssr_span *b) {
 static int compare_spans(const void *a, const void *b) { return precedes(b, a) - precedes(a, b); }
 
 /* Counts the `sorted` spans that precede `span`. */
-static size_t count_before(const struct ssr_span *sorted, size_t count, struct ssr_span span) {
-  size_t low = 0, high = count;
+static size_t count_before(const struct ssr_span *sorted, size_t span_count, struct ssr_span span) {
+  size_t low = 0, high = span_count;
   while (low < high) {
     size_t middle = low + (high - low) / 2;
     if (precedes(&sorted[middle], &span)) {
@@ -177,9 +183,9 @@ static size_t count_before(const struct ssr_span *sorted, size_t count, struct s
 
 /* Appends the pieces of a cell that lie between the `sorted` spans. */
 static bool append_remains(struct ssr *ssr, struct area *area, struct cell cell,
-                           const struct ssr_span *sorted, size_t count) {
-  size_t at = count_before(sorted, count, cell.span);
-  for (; at < count && !precedes(&cell.span, &sorted[at]); at++) {
+                           const struct ssr_span *sorted, size_t span_count) {
+  size_t at = count_before(sorted, span_count, cell.span);
+  for (; at < span_count && !precedes(&cell.span, &sorted[at]); at++) {
     if (cell.span.first < sorted[at].first) {
       struct cell piece = cell;
       piece.span.last = sorted[at].first - 1;
@@ -195,66 +201,69 @@ static bool append_remains(struct ssr *ssr, struct area *area, struct cell cell,
 
 /* A cell may split, so each in turn is taken from the read position and written back. */
 static bool erase_from(struct ssr *ssr, struct area *area, const struct ssr_span *sorted,
-                       size_t count) {
-  for (uint32_t left = area->used; left > 0; left--) {
+                       size_t span_count) {
+  for (uint32_t cells_left = area->cells_used; cells_left > 0; cells_left--) {
     struct cell cell = area->cells[area->read];
-    release_oldest(ssr, area, size_of(cell.span));
-    if (!append_remains(ssr, area, cell, sorted, count)) return false;
+    release_oldest(ssr, area, blocks_in(cell.span));
+    if (!append_remains(ssr, area, cell, sorted, span_count)) return false;
   }
 
   return true;
 }
 
-bool ssr_erase(struct ssr *ssr, struct ssr_span *spans, size_t count) {
-  if (count == 0) return true;
-  qsort(spans, count, sizeof *spans, compare_spans);
+bool ssr_erase(struct ssr *ssr, struct ssr_span *spans, size_t span_count) {
+  if (span_count == 0) return true;
+  qsort(spans, span_count, sizeof *spans, compare_spans);
 
   for (size_t i = 0; i < ssr->area_count; i++) {
-    if (!erase_from(ssr, &ssr->areas[i], spans, count)) return false;
+    if (!erase_from(ssr, &ssr->areas[i], spans, span_count)) return false;
   }
 
   return true;
 }
 
 bool ssr_resize(struct ssr *ssr, size_t area_number, uint32_t size, struct ssr_span *overwritten,
-                size_t count) {
+                size_t span_count) {
   assert(area_number < ssr->area_count && size >= 1);
   struct area *area = &ssr->areas[area_number];
-  area->size = size;
-  if (count == 0) return true;
+  area->size_in_blocks = size;
+  if (span_count == 0) return true;
 
-  qsort(overwritten, count, sizeof *overwritten, compare_spans);
-  return erase_from(ssr, area, overwritten, count);
+  qsort(overwritten, span_count, sizeof *overwritten, compare_spans);
+  return erase_from(ssr, area, overwritten, span_count);
 }
 
 void ssr_play_back(struct ssr *ssr, uint32_t capacity, ssr_visitor *send, void *context) {
   for (size_t i = 0; i < ssr->area_count; i++) {
     struct area *area = &ssr->areas[i];
-    area->in_flight = area->held < capacity ? area->held : capacity;
-    capacity -= area->in_flight;
-    for (uint32_t offset = 0, left = area->in_flight; left > 0; offset++) {
-      struct ssr_span span = front_of(cell_at(area, offset)->span, left);
+    area->blocks_in_flight = area->blocks_held < capacity ? area->blocks_held : capacity;
+    capacity -= area->blocks_in_flight;
+    for (uint32_t offset = 0, blocks_left = area->blocks_in_flight; blocks_left > 0; offset++) {
+      struct ssr_span span = front_of(cell_at(area, offset)->span, blocks_left);
       send(context, span);
-      left -= size_of(span);
+      blocks_left -= blocks_in(span);
     }
   }
 }
 
-void ssr_acknowledge(struct ssr *ssr, const bool *acknowledged, size_t count, ssr_visitor *erased,
-                     void *context) {
+void ssr_acknowledge(struct ssr *ssr, const bool *acknowledged, size_t slot_count,
+                     ssr_visitor *erased, void *context) {
   size_t first_slot = 0;
   for (size_t i = 0; i < ssr->area_count; i++) {
     struct area *area = &ssr->areas[i];
-    assert(area->in_flight <= count - first_slot);
-    uint32_t passed = 0;
-    while (passed < area->in_flight && acknowledged[first_slot + passed]) passed++;
-    while (passed > 0) {
-      struct ssr_span span = release_oldest(ssr, area, passed);
-      erased(context, span);
-      passed -= size_of(span);
+    assert(area->blocks_in_flight <= slot_count - first_slot);
+    uint32_t blocks_passed = 0;
+    while (blocks_passed < area->blocks_in_flight && acknowledged[first_slot + blocks_passed]) {
+      blocks_passed++;
     }
 
-    first_slot += area->in_flight;
-    area->in_flight = 0;
+    while (blocks_passed > 0) {
+      struct ssr_span span = release_oldest(ssr, area, blocks_passed);
+      erased(context, span);
+      blocks_passed -= blocks_in(span);
+    }
+
+    first_slot += area->blocks_in_flight;
+    area->blocks_in_flight = 0;
   }
 }

@@ -36,19 +36,20 @@ void ssr_close(struct ssr *ssr);
  * Stores an observation of at least one block at an area's write position. In a full area each
  * block replaces the oldest, which is reported. But if the oldest block is protected, the rest are
  * refused. So are all in an area that holds more than its size, as one may after ssr_resize. Sets
- * *stored to how many went in. Returns false if there isn't enough memory.
+ * *stored to how many blocks went in, including any that the same observation then overwrote.
+ * Returns false if there isn't enough memory.
  */
 bool ssr_record(struct ssr *ssr, size_t area_number, uint32_t observation, uint32_t size,
                 bool is_protected, uint32_t *stored, ssr_visitor *overwritten, void *context);
 
 /* Returns how many spans are stored, in all of the areas. */
-size_t ssr_count(const struct ssr *ssr);
+size_t ssr_count_spans(const struct ssr *ssr);
 
 /* Reports every stored block, an area at a time and oldest first. */
 void ssr_list(const struct ssr *ssr, ssr_visitor *visit, void *context);
 
 /* These do the same for one area. */
-uint32_t ssr_count_area(const struct ssr *ssr, size_t area_number);
+uint32_t ssr_count_area_spans(const struct ssr *ssr, size_t area_number);
 void ssr_list_area(const struct ssr *ssr, size_t area_number, ssr_visitor *visit, void *context);
 
 /*
@@ -56,7 +57,7 @@ void ssr_list_area(const struct ssr *ssr, size_t area_number, ssr_visitor *visit
  * so their room can be used at once. This reorders `spans`, which mustn't overlap. Returns false if
  * there isn't enough memory.
  */
-bool ssr_erase(struct ssr *ssr, struct ssr_span *spans, size_t count);
+bool ssr_erase(struct ssr *ssr, struct ssr_span *spans, size_t span_count);
 
 /*
  * Gives an area a new size, of at least 1, and drops its `overwritten` blocks as ssr_erase would.
@@ -64,7 +65,7 @@ bool ssr_erase(struct ssr *ssr, struct ssr_span *spans, size_t count);
  * order, even if they don't fit.
  */
 bool ssr_resize(struct ssr *ssr, size_t area_number, uint32_t size, struct ssr_span *overwritten,
-                size_t count);
+                size_t span_count);
 
 /*
  * The old playback decision. Sends up to `capacity` blocks, taking the areas in order, and each
@@ -77,7 +78,7 @@ void ssr_play_back(struct ssr *ssr, uint32_t capacity, ssr_visitor *send, void *
  * position moves up to its area's first unacknowledged block, and the blocks that it passes are
  * erased and reported. A position can't remember a gap, so whatever follows will be sent again.
  */
-void ssr_acknowledge(struct ssr *ssr, const bool *acknowledged, size_t count, ssr_visitor *erased,
-                     void *context);
+void ssr_acknowledge(struct ssr *ssr, const bool *acknowledged, size_t slot_count,
+                     ssr_visitor *erased, void *context);
 
 #endif

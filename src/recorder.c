@@ -27,6 +27,10 @@ static bool has_room(size_t bytes) {
 __attribute__((constructor)) static void share_one_heap(void) { mallopt(M_ARENA_MAX, 1); }
 #endif
 
+// A call that has no list to return may still have grown the model into the spare bytes. Asking for
+// none beyond those finds that out now, and not when Stet is refused them for the next call.
+static bool has_spare_room(void) { return has_room(0); }
+
 static bool can_pass(size_t bytes) { return has_room(COPIES_IN_TRANSIT * bytes); }
 
 // Returns NULL if there's no room. The extra byte keeps an empty list from looking like that.
@@ -37,6 +41,8 @@ static StetOutcome out_of_memory(void) { return fail_with_OutOfMemory((OutOfMemo
 static StetOutcome recorder_check_room(int64_t bytes, StetOutcome ok(void)) {
   return can_pass(bytes) ? ok() : out_of_memory();
 }
+
+static size_t smaller(size_t a, size_t b) { return a < b ? a : b; }
 
 static struct ssr *model(Recorder *self) { return (struct ssr *)self; }
 
@@ -53,7 +59,7 @@ static StetOutcome answer(SpanList spans, StetOutcome ok(SpanList result)) {
 static StetOutcome recorder_Recorder_open_unchecked(U32List area_sizes,
                                                     StetOutcome ok(Recorder *result)) {
   struct ssr *ssr = ssr_open(area_sizes.data, area_sizes.size);
-  if (ssr && has_room(0)) return ok((Recorder *)ssr);
+  if (ssr && has_spare_room()) return ok((Recorder *)ssr);
   if (ssr) ssr_close(ssr);
   return out_of_memory();
 }
@@ -63,10 +69,12 @@ static void recorder_free_Recorder(Recorder *self) { ssr_close(model(self)); }
 static StetOutcome recorder_Recorder_record(Recorder *self, int64_t area, uint32_t observation,
                                             uint32_t size, bool is_protected,
                                             StetOutcome ok(Recording result)) {
-  // It may overwrite all that the area holds, and then its own start.
-  size_t held = ssr_count_area(model(self), area);
-  size_t most = size > held ? held + 1 : size;
-  Recording recording = {.overwritten.data = allocate(most * sizeof(Span))};
+  // Two things limit the spans that are overwritten. At worst they're all that the area holds, and
+  // then the observation's own start. And since each new block overwrites at most one block, and a
+  // span has at least one, there are no more of them than new blocks.
+  size_t spans_held = ssr_count_area_spans(model(self), area);
+  size_t max_spans = smaller(spans_held + 1, size);
+  Recording recording = {.overwritten.data = allocate(max_spans * sizeof(Span))};
   if (!recording.overwritten.data) return out_of_memory();
 
   bool fits = ssr_record(model(self), area, observation, size, is_protected, &recording.stored,
@@ -77,20 +85,20 @@ static StetOutcome recorder_Recorder_record(Recorder *self, int64_t area, uint32
 }
 
 static StetOutcome recorder_Recorder_contents(Recorder *self, StetOutcome ok(SpanList result)) {
-  SpanList held = {.data = allocate(ssr_count(model(self)) * sizeof(Span))};
-  if (!held.data) return out_of_memory();
+  SpanList contents = {.data = allocate(ssr_count_spans(model(self)) * sizeof(Span))};
+  if (!contents.data) return out_of_memory();
 
-  ssr_list(model(self), collect, &held);
-  return answer(held, ok);
+  ssr_list(model(self), collect, &contents);
+  return answer(contents, ok);
 }
 
 static StetOutcome recorder_Recorder_area_contents(Recorder *self, int64_t area,
                                                    StetOutcome ok(SpanList result)) {
-  SpanList held = {.data = allocate(ssr_count_area(model(self), area) * sizeof(Span))};
-  if (!held.data) return out_of_memory();
+  SpanList contents = {.data = allocate(ssr_count_area_spans(model(self), area) * sizeof(Span))};
+  if (!contents.data) return out_of_memory();
 
-  ssr_list_area(model(self), area, collect, &held);
-  return answer(held, ok);
+  ssr_list_area(model(self), area, collect, &contents);
+  return answer(contents, ok);
 }
 
 // Returns NULL if there's no room.
@@ -108,20 +116,20 @@ static StetOutcome recorder_Recorder_erase_unchecked(Recorder *self, SpanList sp
                                                      StetOutcome ok(void)) {
   struct ssr_span *labels = labels_of(spans);
   bool fits = labels && ssr_erase(model(self), labels, spans.size);
-  return fits && has_room(0) ? ok() : out_of_memory();
+  return fits && has_spare_room() ? ok() : out_of_memory();
 }
 
 static StetOutcome recorder_Recorder_resize_unchecked(Recorder *self, int64_t area, uint32_t size,
                                                       SpanList dropped, StetOutcome ok(void)) {
   struct ssr_span *labels = labels_of(dropped);
   bool fits = labels && ssr_resize(model(self), area, size, labels, dropped.size);
-  return fits && has_room(0) ? ok() : out_of_memory();
+  return fits && has_spare_room() ? ok() : out_of_memory();
 }
 
 // A contact has no more spans than slots, and no more than are on board.
 static Span *allocate_for_contact(Recorder *self, size_t slots) {
-  size_t held = ssr_count(model(self));
-  return allocate((slots < held ? slots : held) * sizeof(Span));
+  size_t max_spans = smaller(slots, ssr_count_spans(model(self)));
+  return allocate(max_spans * sizeof(Span));
 }
 
 static StetOutcome recorder_Recorder_play_back(Recorder *self, uint32_t capacity,
