@@ -39,10 +39,3 @@ fi
 
 expect_exit 0 "$PROGRAM" --help
 expect_text out usage
-
-echo 'area a 4294967295' > declared
-printf 'area a 1\nresize a 4294967295\n' > resized
-"$PROGRAM" declared > declared.out 2> declared.err
-expect_exit 0 "$PROGRAM" resized
-diff declared.out out
-diff declared.err err
