@@ -39,24 +39,32 @@ pub fn Comparison.every_contact(self) -> Text {
     ["Contact", "capacity", "version", "sent", "acknowledged", "in order"],
   ]
   for number, contact in @mission.contacts() {
-    for at, version in Version.all {
-      var row: List<Text> = if at == 0 { contact_cells(contact) } else { ["", ""] }
-      row.push(version.title)
-      rows.push(row + playback_cells(@outcome(version).playbacks[number], observations))
-    }
+    name = if contact.is_missed { "{contact.name} (missed)" } else { contact.name }
+    rows.push(@playback_row(name, "{contact.capacity}", :legacy, number, observations))
+    rows.push(@playback_row("", "", :replacement, number, observations))
   }
 
   unicode.format_table(rows, [:left, :right, :left, :right, :right])
 }
 
-fn contact_cells(contact: Contact) -> List<Text> {
-  name = if contact.is_missed { "{contact.name} (missed)" } else { contact.name }
-  [name, "{contact.capacity}"]
-}
-
-fn playback_cells(playback: Playback, observations: [Observation]) -> List<Text> {
+fn Comparison.playback_row(
+  self,
+  contact: Str,
+  capacity: Str,
+  version: Version,
+  number: Int,
+  observations: [Observation],
+) -> List<Text> {
+  playback = @outcome(version).playbacks[number]
   bursts = playback.sent.map(burst => "{burst.size} {observations[burst.observation].name}")
-  ["{playback.slots_used()}", "{playback.acknowledged}", bursts.join(", ")]
+  [
+    contact,
+    capacity,
+    version.title,
+    "{playback.slots_used()}",
+    "{playback.acknowledged}",
+    bursts.join(", "),
+  ]
 }
 
 fn Comparison.differences(self, topic: Topic) -> List<Text> {
@@ -94,7 +102,7 @@ fn Comparison.observation_table(
   versions: [Version],
 ) -> Text {
   observations = @mission.observations()
-  contacts = @mission.contacts()
+  contacts: List<Contact> = if topic == :deadlines { @mission.contacts() } else { [] }
   var rows: List<List<Text>> = [columns]
   for number in numbers {
     observation = observations[number]
@@ -103,7 +111,11 @@ fn Comparison.observation_table(
       :deadlines => due_text(@legacy.ledger.accounts[number])  // It's the same in both versions.
     }
 
-    var row: List<Text> = [observation.name, kind(observation.is_protected), measure]
+    var row = List<Text>()
+    row.reserve(3 + versions.size)  // Rows that grow by themselves waste room in a long table.
+    row.push(observation.name)
+    row.push(kind(observation.is_protected))
+    row.push(measure)
     for version in versions {
       ledger = @outcome(version).ledger
       row.push(match topic {
