@@ -6,6 +6,7 @@ const storm: Str = embed "../missions/solar-storm.txt"
 const storm_report: Str = embed "../test/solar-storm.out"
 const storm_observations: Str = embed "../test/solar-storm-observations.out"
 const storm_contacts: Str = embed "../test/solar-storm-contacts.out"
+const readme: Str = embed "../README.md"
 
 pub fn with_tool(scene: fn()) {
   scenarios.run(main, autostart: false, files: [("storm", storm)], scene)
@@ -22,6 +23,16 @@ pub fn expect_stopped(mission: Str, version: Version, expected: Text) {
     exit_code: 4,
     message: expected,
   }
+}
+
+// The part of README.md that lies between the first `opening` and the next `closing`.
+fn readme_between(opening: Str, closing: Str) -> Str {
+  rest = readme.cut_text(opening).1 else panic("README.md has no such part")
+  rest.cut_text(closing).0
+}
+
+test "README.md's first example runs as shown" with scenarios {
+  expect_report("", readme_between("<<END\n", "\nEND"), readme_between("```text\n", "\n```"))
 }
 
 test "a mission comes from a file or from standard input" with scenarios {
