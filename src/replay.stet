@@ -132,7 +132,13 @@ pub fn run(mission: Mission, version: Version) -> Outcome {
   var ledger = Ledger(), playbacks = List<Playback>(), holdings = List<Int>()
   spec var history: [Ledger] = [ledger]
   for at, event in mission.events {
-    invariant has_carried_out(mission.events[..at], ledger, holdings)
+    invariant events_entered() == at
+    invariant holdings.size == mission.events[..at].count(earlier => earlier is :resize(_))
+    invariant are_holdings(holdings)
+    invariant ledger.contacts == Ledger.enter_contact.calls.size
+
+    // The two lemmas after each step carry these on to the next.
+    invariant has_deadlines_of(ledger, mission.events[..at])
     invariant is_history_of(history, ledger) and follows_the_contacts(history, ledger)
 
     spec was = ledger

@@ -1,14 +1,6 @@
-// What a run keeps true from each event to the next, and why the contact numbers in its accounts
-// are right. `history` has the ledger as it began, and as it was at the end of each contact.
+// Why the contact numbers in a run's accounts are right. `history` has the ledger as it began, and
+// as it was at the end of each contact.
 part of replay
-
-spec fn has_carried_out(events: [Event], ledger: Ledger, holdings: [Int]) -> Bool {
-  events_entered() == events.size
-    and holdings.size == events.count(event => event is :resize(_))
-    and are_holdings(holdings)
-    and ledger.contacts == Ledger.enter_contact.calls.size
-    and has_deadlines_of(ledger, events)
-}
 
 // Each ledger in the history has delivered just what was acknowledged by then.
 spec fn follows_the_contacts(history: [Ledger], ledger: Ledger) -> Bool {
