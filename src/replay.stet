@@ -137,7 +137,8 @@ pub fn run(mission: Mission, version: Version) -> Outcome {
     invariant are_holdings(holdings)
     invariant ledger.contacts == Ledger.enter_contact.calls.size
 
-    // The two lemmas after each step carry these on to the next.
+    // The lemmas after each step carry these on to the next.
+    invariant has_accounts_of(ledger, mission.events[..at])
     invariant has_deadlines_of(ledger, mission.events[..at])
     invariant is_history_of(history, ledger) and follows_the_contacts(history, ledger)
 
@@ -151,11 +152,13 @@ pub fn run(mission: Mission, version: Version) -> Outcome {
       :resize(resize) => holdings.push(resize_area(edit recorder, edit ledger, resize))
     }
 
+    proof accounts_go_on(mission.events, at, was, ledger)
     proof deadlines_go_on(mission.events, at, was, ledger)
     proof history_goes_on(history, was, ledger, event)
     spec history = if event is :contact(_) { history + [ledger] } else { history }
   }
 
+  proof accounts_follow_observations(mission, ledger)
   proof on_time_by_history(history, ledger)
   _ = audited_contents(recorder, ledger)
   Outcome { ledger, playbacks, holdings }

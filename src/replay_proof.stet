@@ -1,5 +1,5 @@
-// Why the contact numbers in a run's accounts are right. `history` has the ledger as it began, and
-// as it was at the end of each contact.
+// Why a run's accounts match its observations, and why their contact numbers are right. `history`
+// has the ledger as it began, and as it was at the end of each contact.
 part of replay
 
 // Each ledger in the history has delivered just what was acknowledged by then.
@@ -45,6 +45,27 @@ spec fn adds_event(was: Ledger, now: Ledger, event: Event) -> Bool {
 proof fn history_goes_on(history: [Ledger], was: Ledger, now: Ledger, event: Event) {
   require is_history_of(history, was) and adds_event(was, now, event)
   claim is_history_of(if event is :contact(_) { history + [now] } else { history }, now)
+}
+
+spec fn has_accounts_of(ledger: Ledger, events: [Event]) -> Bool {
+  opaque
+  are_accounts_of(ledger.accounts, events.filter_map(event => if event is :observe(observation) {
+    observation
+  } else {
+    none
+  }))
+}
+
+proof fn accounts_go_on(events: [Event], at: Int, was: Ledger, now: Ledger) {
+  require 0 <= at < events.size
+    and has_accounts_of(was, events[..at])
+    and adds_event(was, now, events[at])
+  claim has_accounts_of(now, events[..at + 1])
+}
+
+proof fn accounts_follow_observations(mission: Mission, ledger: Ledger) {
+  require has_accounts_of(ledger, mission.events)
+  claim are_accounts_of(ledger.accounts, mission.observations())
 }
 
 proof fn deadlines_go_on(events: [Event], at: Int, was: Ledger, now: Ledger) {

@@ -84,6 +84,7 @@ spec fn adds_observation(was: Ledger, now: Ledger, observation: Observation) -> 
     and every number, account in was.accounts { now.accounts[number].home_at == account.home_at }
     and now.accounts.last() is some(opened)
     and opened.blocks.size == observation.size
+    and opened.is_protected == observation.is_protected
     and opened.is_due(observation.within, was.contacts)
     and opened.home_at is none
 }
