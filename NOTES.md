@@ -1,7 +1,11 @@
 # Notes
 
 ## Open questions
-None.
+- Should 8 MB of any cap on memory be set aside, to close a rare gap in rule 9? Stet sometimes starts
+  a further thread in the C model's process, with a stack of that size. If the cap has no room for it,
+  the run ends with 101 and "couldn't start another thread", where it should end with 4. This was seen
+  twice in about a thousand runs of test/memory.sh's missions, at 24 and 25 MB, and couldn't be made to
+  happen. Setting the room aside would refuse some missions that get a report today.
 
 ## Rules that must always hold
 They bind both versions. The old one wastes contacts and storage, but it breaks no rule.

@@ -292,3 +292,6 @@ a list safely, the program exits with 4, no report and one line about memory. Th
   report, and if it was the C model's process, it looks like a crash, with 101 and a stack trace.
 - A cap below about 17 MB keeps that process from starting, and Stet reports that in its own words.
 - If the rest of the program is refused memory, Stet ends it with 102.
+
+There's also a known fault. Very rarely, a run under a tight cap ends with 101, because Stet couldn't
+start another thread in the C model's process. Run it again, or raise the cap.
