@@ -139,7 +139,7 @@ pub fn run(mission: Mission, version: Version) -> Outcome {
 
     // The lemmas after each step carry these on to the next.
     invariant has_accounts_of(ledger, mission.events[..at])
-    invariant has_deadlines_of(ledger, mission.events[..at])
+      and has_deadlines_of(ledger, mission.events[..at])
     invariant is_history_of(history, ledger) and follows_the_contacts(history, ledger)
 
     spec was = ledger
